@@ -1,0 +1,66 @@
+import ./rights { all_rights, may_read }
+
+test "numbers start at 1, and stop at the limit" {
+  var handles = HandleTable.new(2)
+  first = try handles.insert(70, all_rights, 1)
+  second = try handles.insert(80, may_read, 2)
+  expect (first.number, second.number) == (1, 2)
+  expect handles.insert(90, all_rights, 3) is none
+  expect handles.get(first) == 70 and handles.get(second) == 80
+  expect handles.find(2) == second and handles.find(0) is none and handles.find(3) is none
+  expect HandleTable.new(0).handles().is_empty()
+}
+
+test "a stale handle doesn't find the one that took its number" {
+  var handles = HandleTable.new(1)
+  stale = try handles.insert(70, all_rights, 1)
+  expect handles.remove(stale) == 70 and handles.find(1) is none
+
+  fresh = try handles.insert(80, all_rights, 2)
+  expect fresh.number == stale.number
+  expect handles.get(stale) is none and handles.handles() == [fresh]
+}
+
+type Step = insert | remove(u8)
+type Change = inserted(Handle) | removed(Handle, u32)
+
+// Takes the steps, and returns what they changed. The serials are numbered from `first`.
+fn run(edit handles: HandleTable, steps: [Step], first: Serial) -> List<Change> {
+  var changes = List<Change>()
+  for index, step in steps {
+    held = handles.handles()
+    match step {
+      :insert => {
+        inserted = handles.insert(u32(first + index), all_rights, first + index)
+        expect (inserted is none) == (held.size == handles.limit)
+        if inserted is some(handle) { changes.push(:inserted(handle)) }
+      }
+      :remove(pick) => if not held.is_empty() {
+        handle = held[pick % held.size]
+        changes.push(:removed(handle, handles.remove(handle)))
+      }
+    }
+  }
+
+  changes
+}
+
+test "undoing changes in reverse leaves the table as it was" (
+  setup: List<Step>,
+  steps: List<Step>,
+) {
+  var handles = HandleTable.new(4)
+  _ = run(edit handles, setup, 1)
+  before = handles
+
+  changes = run(edit handles, steps, 1 + setup.size)
+  for change in reverse changes {
+    match change {
+      :inserted(handle) => _ = handles.remove(handle)
+      :removed(handle, resource) => handles.restore(handle, resource)
+    }
+  }
+
+  handles.shrink_to(before.slot_count())
+  expect handles == before
+}
