@@ -2,7 +2,17 @@
 
 pub module
 
+import ./src/handle_table
+import ./src/kernel
+import ./src/refusal
 import ./src/rights
+
+pub type Kernel<R: Owned> = kernel.Kernel<R>
+pub type Process = kernel.Process
+pub type Handle = handle_table.Handle
+
+pub type Refusal = refusal.Refusal
+pub type Reason = refusal.Reason
 
 pub type CustomRight = rights.CustomRight
 

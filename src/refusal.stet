@@ -1,0 +1,19 @@
+// The one way that a call of this package fails. A call that's refused has changed nothing.
+
+pub table Reason     | description: Str {
+  no_such_process    | "the process isn't running"
+  bad_handle         | "the process doesn't hold the handle"
+  missing_rights     | "the handle lacks a right that's needed"
+  table_full         | "the process has reached its limit of handles"
+  too_many_resources | "2^32 resources are open already"
+}
+
+// If one place in a message is at fault, offset says which.
+pub data Refusal { reason: Reason, offset: Int? = none }
+
+Refusal is Shown {
+  fn text(self) -> Text {
+    offset = @offset else return @reason.description
+    "at offset {offset}, {@reason.description}"
+  }
+}
