@@ -6,6 +6,9 @@ pub table Reason     | description: Str {
   missing_rights     | "the handle lacks a right that's needed"
   table_full         | "the process has reached its limit of handles"
   too_many_resources | "2^32 resources are open already"
+  out_of_bounds      | "the place is outside the message"
+  out_of_order       | "the handle starts before the previous one ends"
+  not_a_handle       | "the bytes don't hold the handle's number"
 }
 
 // If one place in a message is at fault, offset says which.
