@@ -5,6 +5,7 @@ pub module
 import ./src/handle_table
 import ./src/kernel
 import ./src/message
+import ./src/received
 import ./src/refusal
 import ./src/rights
 
@@ -15,6 +16,7 @@ pub type Handle = handle_table.Handle
 pub type Message = message.Message
 pub type Entry = message.Entry
 pub type Transfer = message.Transfer
+pub type Received = received.Received
 
 pub const handle_size: Int = message.handle_size
 

@@ -1,8 +1,12 @@
 // The simulated processes, and the resources that their handles name.
 
+part delivery
+
 import ./handle_table { Handle, HandleTable, Serial }
+import ./message { Entry, Message, handle_size }
 import ./pool { Pool }
-import ./refusal { Refusal }
+import ./received { Arrival, Received }
+import ./refusal { Reason, Refusal }
 import ./rights { Rights, all_rights }
 
 // Names a process of the Kernel that spawned it. It's never reused.
@@ -52,6 +56,38 @@ pub fn Kernel.close(edit self, process: Process, handle: Handle) fails Refusal {
   id = @resource_id(process, handle)
   _ = @table_of(process).remove(handle)
   @pool.release(id)
+}
+
+// Ends a message, and closes the handles that are still in it.
+pub fn Kernel.discard(edit self, take received: Received) {
+  receiver = received.receiver
+  arrivals = received.into_arrivals()
+
+  // A process that has exited has closed them already.
+  edit entry = @tables.get(receiver.index) else return
+  edit handles = entry else return
+  for arrival in arrivals {
+    // The receiver may have closed a handle, or moved it on, without taking it out.
+    if not arrival.is_taken and handles.get(arrival.handle) is not none {
+      @pool.release(handles.remove(arrival.handle))
+    }
+  }
+}
+
+// Lends a message to a function, and then discards it, even if that fails. The function is lent
+// the kernel too, since it can't reach the caller's while this is running.
+pub fn Kernel.consume<R: Owned, T, E>(
+  edit self,
+  take received: Received,
+  use: fn(edit Kernel<R>, edit Received) -> T fails E,
+) -> T fails E {
+  outcome = use(edit self, edit received) catch failure {
+    @discard(received)
+    fail failure
+  }
+
+  @discard(received)
+  outcome
 }
 
 // Returns the resource itself, which can be changed in place, if the process holds the handle and

@@ -1,0 +1,27 @@
+import handles { Handle, Kernel, Message, Process, Refusal, Transfer, no_rights }
+
+// Returns the resources that a process holds, in order of their handles' numbers.
+pub fn held(kernel: Kernel<Text>, process: Process) -> List<Text> {
+  kernel.handles(process).map(handle => copy kernel.resource(process, handle, no_rights)) catch e {
+    panic("{e}")
+  }
+}
+
+// Returns a message that has just these handles, one after another.
+pub fn message_of(parts: [(Handle, Transfer)]) -> Message {
+  var message = Message {}
+  for (handle, transfer) in parts { message.add_handle(handle, transfer) }
+  message
+}
+
+// Returns why a delivery is refused. If it isn't, the message is discarded on arrival.
+pub fn refusal_of(
+  edit kernel: Kernel<Text>,
+  sender: Process,
+  edit message: Message,
+  receiver: Process,
+) -> Refusal? {
+  received = kernel.deliver(sender, edit message, receiver) catch refusal { return refusal }
+  kernel.discard(received)
+  none
+}
