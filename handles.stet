@@ -4,6 +4,7 @@ pub module
 
 import ./src/handle_table
 import ./src/kernel
+import ./src/layout
 import ./src/message
 import ./src/received
 import ./src/refusal
@@ -19,6 +20,11 @@ pub type Transfer = message.Transfer
 pub type Received = received.Received
 
 pub const handle_size: Int = message.handle_size
+
+pub type Layout = layout.Layout
+pub type Field = layout.Field
+
+pub const anywhere: Layout = layout.anywhere
 
 pub type Refusal = refusal.Refusal
 pub type Reason = refusal.Reason

@@ -9,36 +9,38 @@ type Delivery {
   receiver: Process,
   slots_before: Size,
   serial_before: Serial,
-  arrivals: List<Arrival>,
+  arrivals: List<Arrival> = [],
+
+  // The resources whose handles were moved into unknown fields. Closing one can't be undone, so it
+  // waits until every entry has been accepted.
+  unwanted: List<u32> = [],
 }
 
-// Moves or duplicates every handle of the message into the receiver, and rewrites its number where
-// it lies. The bytes go into the result without being copied, which leaves the message empty.
+// Moves or duplicates each handle of the message into the receiver, and rewrites its number where
+// it lies. A handle outside the receiver's layout is closed instead, and its number becomes 0.
+// The bytes go into the result without being copied, which leaves the message empty.
 // If it's refused, the message and both processes are exactly as they were.
 pub fn Kernel.deliver(
   edit self,
   sender: Process,
   edit message: Message,
   receiver: Process,
+  layout: Layout,
 ) -> Received fails Refusal {
   tested claim if fails {
     identical(self, old self) and identical(message, old message)
   }
 
   _ = @table_of(sender)
-  var delivery = Delivery {
-    sender,
-    receiver,
-    slots_before: @table_of(receiver).slot_count(),
-    serial_before: @next_serial,
-    arrivals: [],
-  }
-
+  slots_before = @table_of(receiver).slot_count()
+  var delivery = Delivery { sender, receiver, slots_before, serial_before: @next_serial }
   delivery.arrivals.reserve(message.entries.size)
-  var previous_end: Size = 0
+
+  var previous_end: Size = 0, cursor: Size = 0
   for index, entry in message.entries {
+    is_known = layout.knows(entry.offset, edit cursor)
     fault = entry.fault(message.bytes, previous_end)
-      else @translate(edit delivery, entry, edit message.bytes)
+      else @translate(edit delivery, entry, is_known, edit message.bytes)
 
     if fault is some(reason) {
       @undo(edit delivery, message.entries[..index], edit message.bytes)
@@ -48,16 +50,29 @@ pub fn Kernel.deliver(
     previous_end = entry.offset + handle_size
   }
 
+  for id in delivery.unwanted { @pool.release(id) }
   message.entries.clear()
   Received.new(receiver, message.bytes.take(), take delivery.arrivals)
 }
 
 // Carries out an entry that has no fault of its own, or changes nothing and returns why it can't.
-fn Kernel.translate(edit self, edit delivery: Delivery, entry: Entry, edit bytes: [u8]) -> Reason? {
+fn Kernel.translate(
+  edit self,
+  edit delivery: Delivery,
+  entry: Entry,
+  is_known: Bool,
+  edit bytes: [u8],
+) -> Reason? {
   id = @running(delivery.sender).get(entry.handle) else return :bad_handle
 
   // This comes first, so that a full process can still move a handle to itself.
   if entry.transfer is :move { _ = @running(delivery.sender).remove(entry.handle) }
+
+  if not is_known {
+    if entry.transfer is :move { delivery.unwanted.push(id) }
+    bytes.store_le32(entry.offset, 0)
+    return none
+  }
 
   serial = @next_serial
   handle = @running(delivery.receiver).insert(id, entry.rights, serial) else {
@@ -76,11 +91,16 @@ fn Kernel.translate(edit self, edit delivery: Delivery, entry: Entry, edit bytes
 // goes back into the slot that it left.
 fn Kernel.undo(edit self, edit delivery: Delivery, done: [Entry], edit bytes: [u8]) {
   for entry in reverse done {
-    arrival = delivery.arrivals.pop() else panic("each entry that was carried out has an arrival")
-    id = @running(delivery.receiver).remove(arrival.handle)
-    match entry.transfer {
-      :move => @running(delivery.sender).restore(entry.handle, id)
-      :duplicate => @pool.release(id)
+    if delivery.arrivals.last() is some(arrival) and arrival.offset == entry.offset {
+      id = @running(delivery.receiver).remove(arrival.handle)
+      delivery.arrivals.pop()
+      match entry.transfer {
+        :move => @running(delivery.sender).restore(entry.handle, id)
+        :duplicate => @pool.release(id)
+      }
+    } else if entry.transfer is :move {
+      id = delivery.unwanted.pop() else panic("a moved handle either arrived or is unwanted")
+      @running(delivery.sender).restore(entry.handle, id)
     }
 
     bytes.store_le32(entry.offset, entry.handle.number)

@@ -3,6 +3,7 @@
 part delivery
 
 import ./handle_table { Handle, HandleTable, Serial }
+import ./layout { Layout }
 import ./message { Entry, Message, handle_size }
 import ./pool { Pool }
 import ./received { Arrival, Received }

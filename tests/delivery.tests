@@ -1,4 +1,6 @@
-import handles { Kernel, Message, Reason, Refusal, Transfer, all_rights, may_read, may_write }
+import handles {
+  Kernel, Message, Reason, Refusal, Transfer, all_rights, anywhere, may_read, may_write,
+}
 import ./helpers { held, message_of, refusal_of }
 
 test "handles are moved or duplicated, and only their numbers change" {
@@ -11,7 +13,7 @@ test "handles are moved or duplicated, and only their numbers change" {
   message.add_bytes("b")
   message.add_handle(kernel.open(ann, "log"), :duplicate, may_read)
 
-  received = kernel.deliver(ann, edit message, bo)
+  received = kernel.deliver(ann, edit message, bo, anywhere)
   expect received.bytes == ['a', 2, 0, 0, 0, 'b', 3, 0, 0, 0]
   expect received.handle_at(1)?.rights == all_rights and received.handle_at(6)?.rights == may_read
   expect held(kernel, ann) == ["log"] and held(kernel, bo) == ["own", "pipe", "log"]
@@ -30,7 +32,7 @@ test "data that looks like a handle isn't one" {
   message.add_handle(kernel.open(ann, "gift"), :move)
   message.bytes.put_le32(2)
 
-  var received = kernel.deliver(ann, edit message, bo)
+  var received = kernel.deliver(ann, edit message, bo, anywhere)
   expect received.bytes == [1, 0, 0, 0, 2, 0, 0, 0, 2, 0, 0, 0]
   for offset in -4..16 {
     expect (received.take_handle(offset) is not none) == (offset == 4)
@@ -81,7 +83,7 @@ test "a full process can move a handle to itself" {
   var kernel = Kernel<Text>.new()
   ann = kernel.spawn(handle_limit: 1)
   var message = message_of([(kernel.open(ann, "pipe"), :move)])
-  received = kernel.deliver(ann, edit message, ann)
+  received = kernel.deliver(ann, edit message, ann, anywhere)
   expect held(kernel, ann) == ["pipe"]
   kernel.discard(received)
   expect kernel.resource_count() == 0
@@ -93,7 +95,7 @@ test "a discard spares a handle that was taken, and one that reused a number" {
   bo = kernel.spawn()
   for name in ["taken", "closed", "left"] { message.add_handle(kernel.open(ann, name), :move) }
 
-  kernel.consume(kernel.deliver(ann, edit message, bo), (edit lent, edit received) => {
+  kernel.consume(kernel.deliver(ann, edit message, bo, anywhere), (edit lent, edit received) => {
     expect received.take_handle(0) is not none and received.take_handle(0) is none
     expect received.handle_offsets() == [4, 8] and received.bytes.le32(0) == 0
     lent.close(bo, received.handle_at(4) else panic("it's still in the message"))
@@ -108,7 +110,10 @@ test "a message can be discarded after its receiver has exited" {
   ann = kernel.spawn()
   bo = kernel.spawn()
   var message = message_of([(kernel.open(ann, "pipe"), :move)])
-  kernel.consume(kernel.deliver(ann, edit message, bo), (edit lent, edit _) => lent.exit(bo))
+  kernel.consume(
+    kernel.deliver(ann, edit message, bo, anywhere),
+    (edit lent, edit _) => lent.exit(bo),
+  )
 
   expect kernel.resource_count() == 0
   (from, to) = each((ann, bo), (bo, ann))
@@ -122,7 +127,7 @@ test "a message is discarded when the code that reads it fails" {
   ann = kernel.spawn()
   bo = kernel.spawn()
   var message = message_of([(kernel.open(ann, "pipe"), :move)])
-  received = kernel.deliver(ann, edit message, bo)
+  received = kernel.deliver(ann, edit message, bo, anywhere)
   expect kernel.consume(received, (edit _, edit _) => fail Unreadable {}) fails Unreadable {}
   expect kernel.resource_count() == 0
 }

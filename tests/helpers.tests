@@ -1,4 +1,4 @@
-import handles { Handle, Kernel, Message, Process, Refusal, Transfer, no_rights }
+import handles { Handle, Kernel, Layout, Message, Process, Refusal, Transfer, anywhere, no_rights }
 
 // Returns the resources that a process holds, in order of their handles' numbers.
 pub fn held(kernel: Kernel<Text>, process: Process) -> List<Text> {
@@ -20,8 +20,9 @@ pub fn refusal_of(
   sender: Process,
   edit message: Message,
   receiver: Process,
+  layout: Layout = anywhere,
 ) -> Refusal? {
-  received = kernel.deliver(sender, edit message, receiver) catch refusal { return refusal }
+  received = kernel.deliver(sender, edit message, receiver, layout) catch refusal { return refusal }
   kernel.discard(received)
   none
 }
