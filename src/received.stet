@@ -2,6 +2,8 @@
 
 import ./handle_table { Handle }
 import ./kernel { Process }
+import ./message { Entry, Message, Transfer, handle_size }
+import ./refusal { Refusal }
 
 // A handle of the receiver's, and where its number lies in the bytes.
 internal data Arrival { offset: Size, handle: Handle, is_taken: Bool = false }
@@ -49,14 +51,56 @@ pub fn Received.handle_offsets(self) -> List<Int> {
   @arrivals.filter_map(arrival => if arrival.is_taken { none } else { Int(arrival.offset) })
 }
 
+// Returns a new message with the bytes from start up to end, and the handles that are still among
+// them. Those stay in this message too, until the new one is delivered and moves them, so a slice
+// that's dropped or refused loses nothing. Deliver it before this message is discarded.
+pub fn Received.slice(self, start: Int, end: Int, transfer: Transfer) -> Message fails Refusal {
+  var message = Message {}
+  @append_slice(start, end, transfer, edit message)
+  message
+}
+
+// Like slice, but appends to a message, such as one that has a header already.
+pub fn Received.append_slice(self, start: Int, end: Int, transfer: Transfer, edit message: Message)
+    fails Refusal {
+  claim if fails { identical(message, old message) }
+  claim if succeeds { message.bytes == old message.bytes + @bytes[start..end] }
+
+  if not 0 <= start <= end <= @bytes.size { fail Refusal { reason: :out_of_bounds } }
+  arrivals = @arrivals[@cut(start)..@cut(end)]
+
+  shift = message.bytes.size - start
+  message.entries.reserve(arrivals.size)
+  for Arrival { offset, handle, is_taken } in arrivals {
+    if is_taken { continue }
+    message.entries.push(Entry { offset: offset + shift, handle, transfer, rights: handle.rights })
+  }
+
+  message.add_bytes(@bytes[start..end])
+}
+
 // Ends the message. The caller has to close the handles that weren't taken.
 internal fn Received.into_arrivals(take self) -> List<Arrival> {
   Received { arrivals, .. } = take self
   arrivals
 }
 
+// Returns how many arrivals start before offset, and fails if it's in the middle of a handle.
+fn Received.cut(self, offset: Int) -> Int fails Refusal {
+  count = @count_before(offset)
+  if @arrivals.get(count - 1) is some(last) and not last.is_taken {
+    if offset < last.offset + handle_size { fail Refusal { reason: :splits_handle, offset } }
+  }
+
+  count
+}
+
+fn Received.count_before(self, offset: Int) -> Int {
+  @arrivals.partition_point(arrival => arrival.offset < offset)
+}
+
 fn Received.find(self, offset: Int) -> Int? {
-  index = @arrivals.partition_point(arrival => arrival.offset < offset)
+  index = @count_before(offset)
   arrival = try @arrivals.get(index)
   if arrival.offset == offset and not arrival.is_taken { index } else { none }
 }

@@ -9,6 +9,7 @@ pub table Reason     | description: Str {
   out_of_bounds      | "the place is outside the message"
   out_of_order       | "the handle starts before the previous one ends"
   not_a_handle       | "the bytes don't hold the handle's number"
+  splits_handle      | "the slice would cut a handle in two"
 }
 
 // If one place in a message is at fault, offset says which.

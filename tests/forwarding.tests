@@ -1,0 +1,73 @@
+import handles { Kernel, Message, Process, Received, Refusal, anywhere, may_read, may_transfer }
+import ./helpers { held, refusal_of }
+
+// Gives a process the message "to:", a pipe, "+" and a log that it may only read and pass on.
+fn receive_sample(edit kernel: Kernel<Text>, receiver: Process) -> Received {
+  sender = kernel.spawn()
+  var message = Message {}
+  message.add_bytes("to:")
+  message.add_handle(kernel.open(sender, "pipe"), :move)
+  message.add_bytes("+")
+  message.add_handle(kernel.open(sender, "log"), :move, may_read.plus(may_transfer))
+  kernel.deliver(sender, edit message, receiver, anywhere)
+}
+
+test "a slice takes its handles along, and the rest are discarded with the original" {
+  var kernel = Kernel<Text>.new()
+  proxy = kernel.spawn()
+  server = kernel.spawn()
+  forwarded = kernel.consume(receive_sample(edit kernel, proxy), (edit lent, edit received) => {
+    var message = Message {}
+    message.add_bytes("v")
+    received.append_slice(7, 12, :move, edit message)
+    lent.consume(lent.deliver(proxy, edit message, server, anywhere), (edit _, edit arrived) => {
+      expect arrived.bytes == ['v', '+', 1, 0, 0, 0] and arrived.handle_offsets() == [2]
+      arrived.take_handle(2)
+    })
+  })
+
+  expect forwarded?.rights == may_read.plus(may_transfer)
+  expect held(kernel, proxy) == [] and held(kernel, server) == ["log"]
+  expect kernel.resource_count() == 1
+}
+
+test "a slice that's refused leaves its handles in the original" {
+  var kernel = Kernel<Text>.new()
+  proxy = kernel.spawn()
+  server = kernel.spawn()
+  kernel.consume(receive_sample(edit kernel, proxy), (edit lent, edit received) => {
+    var message = received.slice(0, 12, :duplicate)
+    refused = refusal_of(edit lent, proxy, edit message, server)
+    expect refused == Refusal { reason: :missing_rights, offset: 8 }
+    expect held(lent, proxy) == ["pipe", "log"] and held(lent, server) == []
+  })
+
+  expect kernel.resource_count() == 0
+}
+
+test "a slice can't cut a handle in two, or leave the message" {
+  var kernel = Kernel<Text>.new()
+  proxy = kernel.spawn()
+  kernel.consume(receive_sample(edit kernel, proxy), (edit _, edit received) => {
+    for offset in [4, 5, 6, 9, 10, 11] {
+      split = Refusal { reason: :splits_handle, offset }
+      expect received.slice(0, offset, :move) fails refusal and refusal == split
+      expect received.slice(offset, 12, :move) fails refusal and refusal == split
+    }
+
+    for (start, end) in [(-1, 3), (0, 13), (3, 2), (Int.min_value(), Int.max_value())] {
+      expect received.slice(start, end, :move) fails Refusal { reason: :out_of_bounds, .. }
+    }
+
+    expect received.slice(12, 12, :move) == Message {}
+  })
+}
+
+test "a handle that was taken out isn't forwarded" {
+  var kernel = Kernel<Text>.new()
+  proxy = kernel.spawn()
+  kernel.consume(receive_sample(edit kernel, proxy), (edit _, edit received) => {
+    _ = received.take_handle(3)
+    expect received.slice(2, 5, :move) == Message { bytes: [':', 0, 0] }
+  })
+}
