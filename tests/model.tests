@@ -1,0 +1,264 @@
+// Runs random programs on the package and on a plain model, and compares them after every step.
+// The model checks a whole delivery on a copy of its state, so it has nothing to undo. Which number
+// a new handle gets is the package's choice, so the model learns that from the result.
+
+import handles { Entry, Field, Handle, Kernel, Layout, Message, Process, Received, Rights }
+import handles { Transfer, may_duplicate, may_read, may_transfer, may_write, no_rights }
+import random
+
+type Right = transfer | duplicate | read | write
+
+table real_right(right: Right) -> Rights {
+  :transfer  => may_transfer
+  :duplicate => may_duplicate
+  :read      => may_read
+  :write     => may_write
+}
+
+fn listed(rights: Rights) -> List<Right> { Right.all.filter(r => rights.includes(real_right(r))) }
+
+data Holding { holder: Process, handle: Handle, resource: Int, rights: List<Right> }
+
+// A handle that the model expects to arrive, and then one that has.
+data Due { offset: Int, resource: Int, rights: List<Right> }
+data Placed { offset: Int, handle: Handle }
+
+data Peer { process: Process, limit: u32 }
+
+// What a delivery should do: the holdings that are left, what arrives, or the offset that's
+// refused.
+type Verdict = accepted(List<Holding>, List<Due>) | refused(Int)
+
+fn judge(
+  holdings: [Holding],
+  sender: Process,
+  message: Message,
+  to: Peer,
+  fields: [Field],
+) -> Verdict {
+  var left = copy holdings, due = List<Due>()
+  for index, Entry { offset, handle, transfer, rights } in message.entries {
+    if message.bytes.le32(offset) != handle.number { return :refused(offset) }
+    if message.entries[..index].any(earlier => earlier.offset + 4 > offset) {
+      return :refused(offset)
+    }
+
+    at = left.find_where(h => h.holder == sender and h.handle == handle)
+      else return :refused(offset)
+    source = left[at]
+    var needed = listed(rights) + [Right.transfer]
+    if transfer is :duplicate { needed.push(:duplicate) } else { left.remove(at) }
+    if not needed.all(right => source.rights.has(right)) { return :refused(offset) }
+
+    if fields.any(field => field.start <= offset and offset + 4 <= field.end) {
+      due.push(Due { offset, resource: source.resource, rights: listed(rights) })
+      if left.count(h => h.holder == to.process) + due.size > to.limit { return :refused(offset) }
+    }
+  }
+
+  :accepted(left, due)
+}
+
+type World {
+  rng: random.Rng,
+  peers: List<Peer> = [],
+  holdings: List<Holding> = [],
+  ever_seen: List<Handle> = [],
+  outcomes: Set<Text> = Set(),
+}
+
+fn World.one_in(edit self, n: Int) -> Bool { @rng.below(n) == 0 }
+
+fn World.any_peer(edit self) -> Peer { @peers[@rng.below(@peers.size)] }
+
+fn World.any_transfer(edit self) -> Transfer {
+  if @one_in(3) { :duplicate } else { :move }
+}
+
+// Returns most of these rights.
+fn World.most_of(edit self, rights: [Right]) -> Rights {
+  var chosen = no_rights
+  for right in rights {
+    if not @one_in(8) { chosen = chosen.plus(real_right(right)) }
+  }
+
+  chosen
+}
+
+fn World.new_peer(edit self, edit kernel: Kernel<Int>) -> Peer {
+  limit = u32(2 + @rng.below(8))
+  Peer { process: kernel.spawn(limit), limit }
+}
+
+fn World.gain(edit self, holding: Holding) {
+  expect not @ever_seen.has(holding.handle)
+  @ever_seen.push(holding.handle)
+  @holdings.push(holding)
+}
+
+fn World.lose(edit self, holder: Process, handle: Handle) {
+  @holdings.retain(h => h.holder != holder or h.handle != handle)
+}
+
+fn World.compare(self, kernel: Kernel<Int>) {
+  expect kernel.resource_count() == Set.of(@holdings.map(h => h.resource)).size
+  for Peer { process, .. } in @peers {
+    own = @holdings.filter(h => h.holder == process).sorted_by(h => h.handle.number)
+    expect kernel.handles(process) == own.map(h => h.handle)
+    for holding in own {
+      expect kernel.resource(process, holding.handle, no_rights) == holding.resource
+      expect listed(holding.handle.rights) == holding.rights
+    }
+  }
+}
+
+// Builds a message that's usually right. Its data is made of numbers that handles have too.
+fn World.any_message(edit self, sender: Process) -> Message {
+  var message = Message {}
+  own = @holdings.filter(h => h.holder == sender).map(h => h.handle)
+  for _ in 0..@rng.below(6) {
+    message.add_bytes(u32(@rng.below(4)).le_bytes()[..@rng.below(5)])
+    choices = if @one_in(16) { copy @ever_seen } else { copy own }
+    handle = @rng.choice(choices) else continue
+    wanted = if @one_in(16) { Right.all.list() } else { listed(handle.rights) }
+    message.add_handle(handle, @any_transfer(), @most_of(wanted))
+  }
+
+  if @one_in(6) and not message.entries.is_empty() {
+    index = @rng.below(message.entries.size)
+    message.entries[index].offset += @rng.below(17) - 8
+  }
+
+  message
+}
+
+fn World.any_fields(edit self) -> List<Field> {
+  if @one_in(2) { return [Field { start: 0, end: 1000 }] }
+  List.filled_by(@rng.below(4), _ => {
+    start = @rng.below(20)
+    Field { start, end: start + @rng.below(16) }
+  })
+}
+
+fn World.send(edit self, edit kernel: Kernel<Int>, sender: Process, take message: Message) {
+  to = @any_peer()
+  fields = @any_fields()
+  verdict = judge(@holdings, sender, message, to, fields)
+  (kernel_before, sent) = (copy kernel, copy message)
+
+  arrived = kernel.deliver(sender, edit message, to.process, Layout.of(fields)) catch refusal {
+    expect verdict is :refused(offset) and refusal.offset == offset
+    expect kernel == kernel_before and message == sent
+    @outcomes.add(refusal.reason.name)
+    return
+  }
+
+  kept = kernel.consume(arrived, (edit lent, edit received) => {
+    :accepted(left, due) = verdict else panic("a delivery should have been refused")
+    if due.size < sent.entries.size { @outcomes.add("unknown field") }
+    @holdings = left
+    var placed = @admit(received, sent, due)
+    @compare(lent)
+    for _ in 0..@rng.below(3) { @use(edit lent, edit received, edit placed) }
+    placed
+  })
+
+  for Placed { handle, .. } in kept { @lose(to.process, handle) }
+}
+
+// Checks the bytes and the handles that arrived, and adds those to the model.
+fn World.admit(edit self, received: Received, sent: Message, due: [Due]) -> List<Placed> {
+  var expected = copy sent.bytes, placed = List<Placed>()
+  for entry in sent.entries { expected.store_le32(entry.offset, 0) }
+  for Due { offset, resource, rights } in due {
+    handle = received.handle_at(offset) else panic("a handle didn't arrive")
+    expected.store_le32(offset, handle.number)
+    @gain(Holding { holder: received.receiver, handle, resource, rights })
+    placed.push(Placed { offset, handle })
+  }
+
+  expect received.bytes == expected
+  for offset in -1..=expected.size {
+    expect (received.handle_at(offset) is not none) == due.any(d => d.offset == offset)
+  }
+
+  placed
+}
+
+// The receiver takes a handle out, or forwards a slice.
+fn World.use(
+  edit self,
+  edit kernel: Kernel<Int>,
+  edit received: Received,
+  edit placed: List<Placed>,
+) {
+  if @one_in(2) {
+    if placed.is_empty() { return }
+    chosen = placed.remove(@rng.below(placed.size))
+    expect received.take_handle(chosen.offset) == chosen.handle
+    return
+  }
+
+  start = if @one_in(2) { 0 } else { @rng.below(received.bytes.size + 1) }
+  end = received.bytes.size
+    - if @one_in(2) { 0 } else { @rng.below(received.bytes.size - start + 1) }
+  transfer = @any_transfer()
+  splits = placed.any(p => p.offset < start < p.offset + 4 or p.offset < end < p.offset + 4)
+  slice = received.slice(start, end, transfer) catch refusal {
+    expect splits and refusal.reason is :splits_handle
+    @outcomes.add(refusal.reason.name)
+    return
+  }
+
+  expect not splits and slice.bytes == received.bytes[start..end]
+  expect slice.entries == placed.filter(p => start <= p.offset < end).map(p => {
+    Entry { offset: p.offset - start, handle: p.handle, transfer, rights: p.handle.rights }
+  })
+
+  @send(edit kernel, received.receiver, slice)
+}
+
+fn World.step(edit self, edit kernel: Kernel<Int>) {
+  index = @rng.below(@peers.size)
+  Peer { process, limit } = @peers[index]
+  match @rng.below(24) {
+    0 => {
+      kernel.exit(process)
+      @holdings.retain(h => h.holder != process)
+      @peers[index] = @new_peer(edit kernel)
+    }
+    1..=3 => if @rng.choice(@holdings) is some(holding) {
+      kernel.close(holding.holder, holding.handle)
+      @lose(holding.holder, holding.handle)
+    }
+    4..=11 => if @holdings.count(h => h.holder == process) < limit {
+      (resource, rights) = (@ever_seen.size, @most_of(Right.all))
+      handle = kernel.open(process, resource, rights)
+      @gain(Holding { holder: process, handle, resource, rights: listed(rights) })
+    }
+    else => @send(edit kernel, process, @any_message(process))
+  }
+}
+
+// Returns the kinds of outcome that came up.
+fn run(seed: Int, steps: Int) -> Set<Text> {
+  var kernel = Kernel<Int>.new(), world = World { rng: random.new(seed) }
+  for _ in 0..3 { world.peers.push(world.new_peer(edit kernel)) }
+  for _ in 0..steps {
+    world.step(edit kernel)
+    world.compare(kernel)
+  }
+
+  for peer in world.peers { kernel.exit(peer.process) }
+  expect kernel.resource_count() == 0
+  world.outcomes
+}
+
+test "the package agrees with a plain model" (seed: Int) { _ = run(seed, 150) }
+
+test "a long run meets every way that a delivery or a slice can go" {
+  expect run(1, 3000) == Set.of([
+    "bad_handle", "missing_rights", "table_full", "out_of_bounds", "out_of_order", "not_a_handle",
+    "splits_handle", "unknown field",
+  ])
+}
