@@ -1,0 +1,76 @@
+// Times each kind of delivery, for messages of several sizes. Every time is for one handle.
+
+import handles { Handle, Kernel, Layout, Message, Process, Transfer, anywhere }
+
+const handles_per_case = 20_000_000
+
+// Two processes, the first of which holds some handles.
+type Setup { kernel: Kernel<Int>, sender: Process, receiver: Process, held: List<Handle> }
+
+fn Setup.new(count: Int, receiver_limit: Int) -> Setup {
+  var kernel = Kernel<Int>.new()
+  sender = kernel.spawn()
+  receiver = kernel.spawn(u32(receiver_limit))
+  held = List.filled_by(count, resource => kernel.open(sender, resource))
+  Setup { kernel, sender, receiver, held }
+}
+
+// Each handle follows 12 bytes of data.
+fn Setup.build(self, transfer: Transfer) -> Message {
+  var message = Message {}
+  for handle in @held {
+    message.add_bytes("some payload")
+    message.add_handle(handle, transfer)
+  }
+
+  message
+}
+
+fn time_case<E>(name: Str, count: Int, round: fn() fails E) fails E {
+  start = Clock.monotonic()
+  for _ in 0..handles_per_case / count { round() }
+  nanoseconds = (Clock.monotonic() - start).float_seconds() * 1e9 / F64(handles_per_case)
+  Console.print(
+    "{name.pad_end(30)}{count.with_commas().pad_start(10)}  {nanoseconds.to_fixed(1)} ns"
+  )
+}
+
+fn time_duplicates(count: Int) {
+  var setup = Setup(count, count)
+  time_case("build, duplicate and discard", count, () => {
+    var message = setup.build(:duplicate)
+    setup.kernel.discard(setup.kernel.deliver(setup.sender, edit message, setup.receiver, anywhere))
+  })
+}
+
+// The two processes forward one message back and forth.
+fn time_forwarding(count: Int) {
+  var setup = Setup(count, count), message = setup.build(:move)
+  time_case("move and slice", count, () => {
+    var received = setup.kernel.deliver(setup.sender, edit message, setup.receiver, anywhere)
+    message = received.slice(0, received.bytes.size, :move) catch refusal { panic("{refusal}") }
+    for entry in message.entries { _ = received.take_handle(entry.offset) }
+    setup.kernel.discard(received)
+    swap(edit setup.sender, edit setup.receiver)
+  })
+}
+
+// The receiver has room for all but the last handle.
+fn time_refusals(count: Int) {
+  var setup = Setup(count, count - 1), message = setup.build(:move)
+  time_case("move and undo", count, () => {
+    received = setup.kernel.deliver(setup.sender, edit message, setup.receiver, anywhere) catch _ {
+      return
+    }
+
+    panic("the receiver had room for {received.handle_offsets().size} handles")
+  })
+}
+
+fn main() {
+  for count in [1, 4, 64, 10_000, 1_000_000] {
+    time_duplicates(count)
+    time_forwarding(count)
+    time_refusals(count)
+  }
+}
