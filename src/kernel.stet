@@ -122,3 +122,10 @@ fn Kernel.table_of(self, process: Process) -> edit HandleTable fails Refusal {
 fn Kernel.resource_id(self, process: Process, handle: Handle) -> u32 fails Refusal {
   @table_of(process).get(handle) else fail Refusal { reason: :bad_handle }
 }
+
+// Whether a process is running, and holds this handle with exactly these rights.
+pub spec fn Kernel.holds(self, process: Process, handle: Handle) -> Bool {
+  process.index < @tables.size
+    and @tables[process.index] is some(handles)
+    and handles.get(handle) is not none
+}

@@ -16,6 +16,8 @@ pub const anywhere = Layout { fields: [Field { start: 0, end: 1 << 56 }] }
 
 // The fields may be in any order, and may overlap.
 pub fn Layout.of(fields: [Field]) -> Layout {
+  claim every field in result.fields { fields.has(field) }
+
   var kept = List<Field>()
   for field in fields.sorted_by(field => field.start) {
     if kept.last() is some(last) and field.end <= last.end { continue }
@@ -28,6 +30,8 @@ pub fn Layout.of(fields: [Field]) -> Layout {
 // Whether a handle at offset is wholly inside a field. The cursor starts at 0 and only moves
 // forward, so the offsets have to be asked for in order.
 internal fn Layout.knows(self, offset: Int, edit cursor: Size) -> Bool {
+  claim if result { @covers(offset) }
+
   while cursor < @fields.size {
     field = @fields[cursor]
     if offset <= field.end - handle_size { return field.start <= offset }
@@ -35,4 +39,9 @@ internal fn Layout.knows(self, offset: Int, edit cursor: Size) -> Bool {
   }
 
   false
+}
+
+// Whether a handle at offset is wholly inside a field, said plainly for claims.
+pub spec fn Layout.covers(self, offset: Int) -> Bool {
+  any field in @fields { field.start <= offset and offset + 4 <= field.end }
 }

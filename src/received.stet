@@ -66,6 +66,18 @@ pub fn Received.append_slice(self, start: Int, end: Int, transfer: Transfer, edi
   claim if fails { identical(message, old message) }
   claim if succeeds { message.bytes == old message.bytes + @bytes[start..end] }
 
+  // Each new entry is for a handle that's in this message, and keeps its place and its rights.
+  claim if succeeds {
+    every entry in message.entries[old message.entries.size..] {
+      any arrival in @arrivals {
+        not arrival.is_taken
+          and entry.offset - old message.bytes.size == arrival.offset - start
+          and entry.handle == arrival.handle
+          and entry.rights == arrival.handle.rights
+      }
+    }
+  }
+
   if not 0 <= start <= end <= @bytes.size { fail Refusal { reason: :out_of_bounds } }
   arrivals = @arrivals[@cut(start)..@cut(end)]
 
