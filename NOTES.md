@@ -16,3 +16,18 @@
 5. A handle in a field that the receiver doesn't know never reaches it.
 6. Nothing leaks: a resource is closed when its last handle goes, and never before. That includes
    the handles left in a message that's discarded.
+
+## Other rules
+- Entries take effect in order, and have to be in order of offset without overlapping. A message may
+  duplicate a handle and then move it, but can't name it after it has been moved.
+- Asking for a right that the sender's handle lacks refuses the delivery. It isn't silently dropped.
+- A handle in an unknown field is checked like any other, but takes no room in the receiver. If it
+  was to be duplicated, the sender's own handle stays open.
+- A handle that's closed as unknown, or taken out, leaves zeros, which are ordinary data from then on.
+- Numbers start at 1, and the one that was freed last is reused first. A `Handle` that was closed or
+  moved is refused from then on, even if its number has been reused.
+- After a slice has moved a handle on, the original message still returns the stale `Handle`, and
+  discarding it skips that one.
+- A process may send to itself, and can move a handle that way even when it's full.
+- If `open` is refused, the resource that it was given is dropped.
+- A `Process` is never reused, so the kernel keeps a few dozen bytes for each one that has exited.

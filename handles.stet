@@ -1,4 +1,5 @@
-// Passes messages that contain resource handles between simulated processes.
+// Passes messages that contain resource handles between simulated processes. README.md has an
+// example, and src/kernel.stet is the place to start reading.
 
 pub module
 
