@@ -1,4 +1,5 @@
-import handles { Kernel, Refusal, may_read, may_write }
+import handles { Field, Kernel, Layout, Refusal, may_read, may_write }
+import ./helpers { message_of }
 
 test "a resource is reached only with the rights that its handle has" {
   var kernel = Kernel<Text>.new()
@@ -57,6 +58,24 @@ test "a resource's cleanup runs when it's closed, or when its process exits" {
   expect Files.close.calls.map(call => call.args.id) == [1, 2]
   expect kernel.resource_count() == 0
   expect kernel.exit(process) fails Refusal { reason: :no_such_process, .. }
+}
+
+test "a delivery runs a cleanup only when it succeeds, and only for a last handle" {
+  var kernel = Kernel<File>.new()
+  (ann, bo) = (kernel.spawn(), kernel.spawn(handle_limit: 1))
+  files = List.filled_by(3, id => kernel.open(ann, File { id }))
+  var message = message_of([(files[0], :move), (files[1], :duplicate), (files[2], :move)])
+
+  too_many = Layout.of([Field.at(4), Field.at(8)])
+  kernel.discard(
+    kernel.deliver(ann, edit message, bo, too_many)
+  ) catch Refusal { reason: :table_full, .. } {}
+  expect Files.close never called
+
+  received = kernel.deliver(ann, edit message, bo, Layout.of([Field.at(8)]))
+  expect Files.close.calls.map(call => call.args.id) == [0]
+  kernel.discard(received)
+  expect Files.close.calls.map(call => call.args.id) == [0, 2]
 }
 
 expect "{Refusal { reason: :bad_handle }}" == "the process doesn't hold the handle"
