@@ -56,9 +56,15 @@ pub fn Kernel.deliver(
     }
   }
 
-  _ = @table_of(sender)
-  slots_before = @table_of(receiver).slot_count()
-  var delivery = Delivery { sender, receiver, slots_before, serial_before: @next_serial }
+  @processes.check_running(sender)
+  @processes.check_running(receiver)
+  var delivery = Delivery {
+    sender,
+    receiver,
+    slots_before: @processes.slot_count(receiver),
+    serial_before: @processes.next_serial,
+  }
+
   delivery.arrivals.reserve(message.entries.size)
 
   var previous_end: Size = 0, cursor: Size = 0
@@ -75,10 +81,13 @@ pub fn Kernel.deliver(
 
     is_known = layout.knows(entry.offset, edit cursor)
     fault = entry.fault(message.bytes, previous_end)
-      else @translate(edit delivery, entry, is_known, edit message.bytes)
+      else delivery.translate(edit @processes, edit @pool, entry, is_known, edit message.bytes)
 
     if fault is some(reason) {
-      @undo(edit delivery, message.entries[..index], edit message.bytes)
+      for done in reverse message.entries[..index] {
+        delivery.undo(edit @processes, edit @pool, done, edit message.bytes)
+      }
+
       fail Refusal { reason, offset: entry.offset }
     }
 
@@ -91,60 +100,59 @@ pub fn Kernel.deliver(
 }
 
 // Carries out an entry that has no fault of its own, or changes nothing and returns why it can't.
-fn Kernel.translate(
+fn Delivery.translate<R: Owned>(
   edit self,
-  edit delivery: Delivery,
+  edit processes: Processes,
+  edit pool: Pool<R>,
   entry: Entry,
   is_known: Bool,
   edit bytes: [u8],
 ) -> Reason? {
-  id = @running(delivery.sender).get(entry.handle) else return :bad_handle
+  // A process that sends to itself can't name a handle that this very delivery has made, so a slot
+  // that's added is never freed again before it's undone.
+  if entry.handle.serial >= @serial_before { return :bad_handle }
+  id = processes.get(@sender, entry.handle) else return :bad_handle
 
   // This comes first, so that a full process can still move a handle to itself.
-  if entry.transfer is :move { _ = @running(delivery.sender).remove(entry.handle) }
+  if entry.transfer is :move { _ = processes.remove(@sender, entry.handle) }
 
   if not is_known {
-    if entry.transfer is :move { delivery.unwanted.push(id) }
+    if entry.transfer is :move { @unwanted.push(id) }
     bytes.store_le32(entry.offset, 0)
     return none
   }
 
-  serial = @next_serial
-  handle = @running(delivery.receiver).insert(id, entry.rights, serial) else {
-    if entry.transfer is :move { @running(delivery.sender).restore(entry.handle, id) }
+  handle = processes.insert(@receiver, id, entry.rights) else {
+    if entry.transfer is :move { processes.restore(@sender, entry.handle, id) }
     return :table_full
   }
 
-  @next_serial += 1
-  if entry.transfer is :duplicate { @pool.retain(id) }
+  if entry.transfer is :duplicate { pool.retain(id) }
   bytes.store_le32(entry.offset, handle.number)
-  delivery.arrivals.push(Arrival { offset: entry.offset, handle })
+  @arrivals.push(Arrival { offset: entry.offset, handle })
   none
 }
 
-// Reverses the entries that were carried out, newest first. It can't be refused, since each handle
-// goes back into the slot that it left.
-fn Kernel.undo(edit self, edit delivery: Delivery, done: [Entry], edit bytes: [u8]) {
-  for entry in reverse done {
-    if delivery.arrivals.last() is some(arrival) and arrival.offset == entry.offset {
-      id = @running(delivery.receiver).remove(arrival.handle)
-      delivery.arrivals.pop()
-      match entry.transfer {
-        :move => @running(delivery.sender).restore(entry.handle, id)
-        :duplicate => @pool.release(id)
-      }
-    } else if entry.transfer is :move {
-      id = delivery.unwanted.pop() else panic("a moved handle either arrived or is unwanted")
-      @running(delivery.sender).restore(entry.handle, id)
+// Reverses the latest entry that was carried out. It can't be refused, since a handle goes back
+// into the slot that it left.
+fn Delivery.undo<R: Owned>(
+  edit self,
+  edit processes: Processes,
+  edit pool: Pool<R>,
+  entry: Entry,
+  edit bytes: [u8],
+) {
+  if @arrivals.last() is some(arrival) and arrival.offset == entry.offset {
+    id = processes.retract(@receiver, arrival.handle, @slots_before)
+    @arrivals.pop()
+    match entry.transfer {
+      :move => processes.restore(@sender, entry.handle, id)
+      :duplicate => pool.release(id)
     }
-
-    bytes.store_le32(entry.offset, entry.handle.number)
+  } else if entry.transfer is :move {
+    id = @unwanted.pop() else panic("a moved handle either arrived or is unwanted")
+    processes.restore(@sender, entry.handle, id)
   }
 
-  @running(delivery.receiver).shrink_to(delivery.slots_before)
-  @next_serial = delivery.serial_before
-}
-
-fn Kernel.running(self, process: Process) -> edit HandleTable {
-  @tables[process.index] else panic("deliver has checked that both processes are running")
+  bytes.store_le32(entry.offset, entry.handle.number)
 }

@@ -5,7 +5,11 @@ import ./rights { Rights, no_rights }
 // Names an open resource in one process. The number is what a message's bytes hold. It's never 0,
 // and it's reused once the handle has gone. The serial isn't reused, in any process, so a handle
 // that's stale or belongs elsewhere finds nothing, whatever has its number now.
-pub type Handle { pub readonly number: u32, pub readonly rights: Rights, serial: Serial }
+pub type Handle {
+  pub readonly number: u32,
+  pub readonly rights: Rights,
+  internal readonly serial: Serial,
+}
 
 Handle is Equal
 
@@ -63,8 +67,15 @@ internal fn HandleTable.insert(
   handle
 }
 
-// Removes a handle that this table holds, and returns the id of its resource. If the latest change
-// was the handle's insert, this undoes it, apart from the table's growth.
+// Undoes the latest change, which has to be this handle's insert, and returns its resource's id.
+// The table keeps the slot only if it's one of the first kept_slots.
+internal fn HandleTable.retract(edit self, handle: Handle, kept_slots: Size) -> u32 {
+  resource = @remove(handle)
+  if handle.number > kept_slots { _ = @slots.pop() }
+  resource
+}
+
+// Removes a handle that this table holds, and returns the id of its resource.
 internal fn HandleTable.remove(edit self, handle: Handle) -> u32 {
   claim @get(handle) is none
 
@@ -83,8 +94,5 @@ internal fn HandleTable.restore(edit self, handle: Handle, resource: u32) {
 }
 
 internal fn HandleTable.slot_count(self) -> Size { @slots.size }
-
-// Undoes the table's growth, once every change since it had this many slots has been undone.
-internal fn HandleTable.shrink_to(edit self, slot_count: Size) { @slots.truncate(slot_count) }
 
 fn vacant_slot(next: u32) -> Slot { Slot { serial: 0, rights: no_rights, link: next } }

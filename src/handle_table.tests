@@ -22,18 +22,18 @@ test "a stale handle doesn't find the one that took its number" {
 }
 
 type Step = insert | remove(u8)
-type Change = inserted(Handle) | removed(Handle, u32)
+type Change = inserted(Handle, Size) | removed(Handle, u32)
 
 // Takes the steps, and returns what they changed. The serials are numbered from `first`.
 fn run(edit handles: HandleTable, steps: [Step], first: Serial) -> List<Change> {
   var changes = List<Change>()
   for index, step in steps {
-    held = handles.handles()
+    (held, slot_count) = (handles.handles(), handles.slot_count())
     match step {
       :insert => {
         inserted = handles.insert(u32(first + index), all_rights, first + index)
         expect (inserted is none) == (held.size == handles.limit)
-        if inserted is some(handle) { changes.push(:inserted(handle)) }
+        if inserted is some(handle) { changes.push(:inserted(handle, slot_count)) }
       }
       :remove(pick) => if not held.is_empty() {
         handle = held[pick % held.size]
@@ -56,11 +56,10 @@ test "undoing changes in reverse leaves the table as it was" (
   changes = run(edit handles, steps, 1 + setup.size)
   for change in reverse changes {
     match change {
-      :inserted(handle) => _ = handles.remove(handle)
+      :inserted(handle, slot_count) => _ = handles.retract(handle, slot_count)
       :removed(handle, resource) => handles.restore(handle, resource)
     }
   }
 
-  handles.shrink_to(before.slot_count())
   expect handles == before
 }

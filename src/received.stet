@@ -1,8 +1,8 @@
 // A message that has been delivered.
 
 import ./handle_table { Handle }
-import ./kernel { Process }
 import ./message { Entry, Message, Transfer, handle_size }
+import ./processes { Process }
 import ./refusal { Refusal }
 
 // A handle of the receiver's, and where its number lies in the bytes.
