@@ -16,6 +16,7 @@
 5. A handle in a field that the receiver doesn't know never reaches it.
 6. Nothing leaks: a resource is closed when its last handle goes, and never before. That includes
    the handles left in a message that's discarded.
+7. A process, a handle or a received message of one kernel never acts on another.
 
 ## Other rules
 - Entries take effect in order, and have to be in order of offset without overlapping. A message may

@@ -6,7 +6,8 @@ A message is bytes, with a side table that says where its handles lie. One pass 
 checks it, moves or duplicates each resource, and rewrites the numbers for the receiver. If any
 entry is refused, everything is undone.
 
-Add it to a project with `stet add PATH/TO/THIS/FOLDER local/handles`.
+Add it to a project with `stet add PATH/TO/THIS/FOLDER local/handles`, and put `may use Random`
+below its entry in package.stet. Each kernel draws a random id, and nothing else is random.
 
 ```stet
 import local/handles { Field, Kernel, Layout, Message, may_read }
@@ -63,8 +64,9 @@ demo/main.stet goes on to a refused delivery and a forwarded slice. Build and ru
   `may_write` and 28 `Rights.custom(n)` mean what you ask of `resource`.
 - A `Message` owns no handles: they're the sender's until it's delivered. So deliver a slice before
   you discard the message that it came from.
-- Use a `Process`, a `Handle` or a `Received` only with the `Kernel` that it came from. That isn't
-  checked.
+- A `Process` or a `Handle` of another `Kernel` is refused, and `discard` or `consume` panics if it's
+  given another kernel's `Received`. Two kernels that have made n handles between them could only be
+  confused by a chance of about n in 2^62.
 
 ## Speed
 

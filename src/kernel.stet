@@ -1,4 +1,8 @@
-// The simulated processes, and the resources that their handles name.
+// Joins the simulated processes to the resources that their handles name.
+
+// Only a public module's methods may use a port, as Kernel.new does, and so the modules of the
+// types in their signatures are public too. Callers get the same names from handles.stet.
+pub module
 
 part delivery
 
@@ -15,7 +19,11 @@ import ./rights { Rights, all_rights }
 // real file is closed then, and a type's cleanup runs.
 pub type Kernel<R: Owned> { processes: Processes, pool: Pool<R> }
 
-pub fn Kernel.new() -> Kernel<R> { Kernel { processes: Processes.new(), pool: Pool.new() } }
+// Each kernel draws an id, by which it refuses another kernel's processes and handles. The id is at
+// most 2^62, which leaves almost as many serials above it.
+pub fn Kernel.new() -> Kernel<R> uses Random {
+  Kernel { processes: Processes.new(1 + Random.below(1 << 62)), pool: Pool.new() }
+}
 
 // Starts a process that can hold at most handle_limit handles at once.
 pub fn Kernel.spawn(edit self, handle_limit: u32 = 0xffff_ffff) -> Process {
@@ -48,8 +56,11 @@ pub fn Kernel.close(edit self, process: Process, handle: Handle) fails Refusal {
   @pool.release(id)
 }
 
-// Ends a message, and closes the handles that are still in it.
+// Ends a message, and closes the handles that are still in it. It panics if another kernel
+// delivered the message, since a refusal would leave those handles open for good.
 pub fn Kernel.discard(edit self, take received: Received) {
+  require @processes.has_spawned(received.receiver), "the message belongs to another kernel"
+
   receiver = received.receiver
   arrivals = received.into_arrivals()
 
@@ -70,6 +81,8 @@ pub fn Kernel.consume<R: Owned, T, E>(
   take received: Received,
   use: fn(edit Kernel<R>, edit Received) -> T fails E,
 ) -> T fails E {
+  require @processes.has_spawned(received.receiver), "the message belongs to another kernel"
+
   outcome = use(edit self, edit received) catch failure {
     @discard(received)
     fail failure

@@ -1,5 +1,7 @@
 // The parts of a message in which a receiver expects handles.
 
+pub module
+
 import ./message { handle_size }
 
 // The bytes from start up to end, which may hold one handle or a whole array of them.
@@ -12,7 +14,7 @@ pub fn Field.at(offset: Size) -> Field { Field { start: offset, end: offset + ha
 pub type Layout { fields: List<Field> }
 
 // For a receiver that accepts a handle anywhere, such as one that only forwards messages.
-pub const anywhere = Layout { fields: [Field { start: 0, end: 1 << 56 }] }
+pub const anywhere: Layout = Layout { fields: [Field { start: 0, end: 1 << 56 }] }
 
 // The fields may be in any order, and may overlap.
 pub fn Layout.of(fields: [Field]) -> Layout {

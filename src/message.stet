@@ -1,5 +1,7 @@
 // A message as its sender builds it, and the rules that each entry of its side table has to meet.
 
+pub module
+
 import ./handle_table { Handle }
 import ./refusal { Reason }
 import ./rights { Rights, may_duplicate, may_transfer }

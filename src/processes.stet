@@ -1,23 +1,30 @@
 // The simulated processes, each with its table of handles.
 
+pub module
+
 import ./handle_table { Handle, HandleTable, Serial }
 import ./refusal { Refusal }
 import ./rights { Rights }
 
 // Names a process of the Kernel that spawned it. It's never reused.
-pub type Process { index: Size }
+pub type Process { kernel_id: Serial, index: Size }
 
 Process is Equal
 
 internal type Processes {
+  kernel_id: Serial,
   tables: List<HandleTable?>,  // A process that has exited has none.
   internal readonly next_serial: Serial,
 }
 
-internal fn Processes.new() -> Processes { Processes { tables: [], next_serial: 1 } }
+// The serials count up from the kernel's id, so a handle needs no other field to tell it from those
+// of a kernel whose id is far away.
+internal fn Processes.new(kernel_id: Serial) -> Processes {
+  Processes { kernel_id, tables: [], next_serial: kernel_id }
+}
 
 internal fn Processes.spawn(edit self, handle_limit: u32) -> Process {
-  process = Process { index: @tables.size }
+  process = Process { kernel_id: @kernel_id, index: @tables.size }
   @tables.push(HandleTable.new(handle_limit))
   process
 }
@@ -25,8 +32,12 @@ internal fn Processes.spawn(edit self, handle_limit: u32) -> Process {
 // Ends a process that has no handles left.
 internal fn Processes.end(edit self, process: Process) { @tables[process.index] = none }
 
+internal fn Processes.has_spawned(self, process: Process) -> Bool {
+  process.kernel_id == @kernel_id and process.index < @tables.size
+}
+
 internal fn Processes.is_running(self, process: Process) -> Bool {
-  process.index < @tables.size and @tables[process.index] is not none
+  @has_spawned(process) and @tables[process.index] is not none
 }
 
 internal fn Processes.check_running(self, process: Process) fails Refusal {
@@ -84,7 +95,7 @@ fn Processes.table_of(self, process: Process) -> edit HandleTable {
 
 // Whether a process is running, and holds this handle with exactly these rights.
 internal spec fn Processes.holds(self, process: Process, handle: Handle) -> Bool {
-  process.index < @tables.size
+  @has_spawned(process)
     and @tables[process.index] is some(handles)
     and handles.get(handle) is not none
 }

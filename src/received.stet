@@ -1,5 +1,7 @@
 // A message that has been delivered.
 
+pub module
+
 import ./handle_table { Handle }
 import ./message { Entry, Message, Transfer, handle_size }
 import ./processes { Process }

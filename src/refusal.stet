@@ -1,5 +1,7 @@
 // The one way that a call of this package fails. A call that's refused has changed nothing.
 
+pub module
+
 pub table Reason     | description: Str {
   no_such_process    | "the process isn't running"
   bad_handle         | "the process doesn't hold the handle"

@@ -1,5 +1,7 @@
 // What a handle lets its holder do.
 
+pub module
+
 // A set of rights. The first four below belong to this package, and the rest to its user.
 pub type Rights { bits: u32 }
 
@@ -10,17 +12,17 @@ const built_in_count = 4
 // Numbers one of the rights that a user can define.
 pub type CustomRight = Int where 0 <= it < 32 - built_in_count
 
-pub const no_rights = Rights { bits: 0 }
-pub const all_rights = Rights { bits: 0xffff_ffff }
+pub const no_rights: Rights = Rights { bits: 0 }
+pub const all_rights: Rights = Rights { bits: 0xffff_ffff }
 
 // Lets a handle be sent in a message.
-pub const may_transfer = Rights { bits: 1 << 0 }
+pub const may_transfer: Rights = Rights { bits: 1 << 0 }
 
 // Lets a sender keep its own handle when it sends one.
-pub const may_duplicate = Rights { bits: 1 << 1 }
+pub const may_duplicate: Rights = Rights { bits: 1 << 1 }
 
-pub const may_read = Rights { bits: 1 << 2 }
-pub const may_write = Rights { bits: 1 << 3 }
+pub const may_read: Rights = Rights { bits: 1 << 2 }
+pub const may_write: Rights = Rights { bits: 1 << 3 }
 
 // Returns a right whose meaning is up to the caller, such as mapping a file.
 pub fn Rights.custom(number: CustomRight) -> Rights {

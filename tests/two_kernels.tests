@@ -1,0 +1,47 @@
+import handles { Kernel, Refusal, anywhere, may_read }
+import sim
+import tasks
+import ./helpers { held, message_of, refusal_of }
+
+test "a handle or a process of another kernel is refused" {
+  var here = Kernel<Text>.new(), there = Kernel<Text>.new()
+  (ann, stranger) = (here.spawn(), there.spawn())
+  (own, foreign) = (here.open(ann, "own"), there.open(stranger, "foreign"))
+  expect own.number == foreign.number and ann != stranger
+
+  expect here.resource(ann, foreign, may_read) fails Refusal { reason: :bad_handle, .. }
+  expect here.close(ann, foreign) fails Refusal { reason: :bad_handle, .. }
+  var message = message_of([(foreign, :move)])
+  expect refusal_of(edit here, ann, edit message, ann)?.reason == :bad_handle
+
+  expect here.resource(stranger, foreign, may_read) fails Refusal { reason: :no_such_process, .. }
+  expect here.find_handle(stranger, 1) fails Refusal { reason: :no_such_process, .. }
+  expect here.open(stranger, "more") fails Refusal { reason: :no_such_process, .. }
+  expect here.exit(stranger) fails Refusal { reason: :no_such_process, .. }
+  message = message_of([(own, :move)])
+  expect refusal_of(edit here, ann, edit message, stranger)?.reason == :no_such_process
+
+  expect held(here, ann) == ["own"] and held(there, stranger) == ["foreign"]
+}
+
+fn end_in_wrong_kernel(is_consumed: Bool) {
+  var here = Kernel<Text>.new(), there = Kernel<Text>.new()
+  (ann, stranger) = (here.spawn(), there.spawn())
+  _ = here.open(ann, "own")
+  var message = message_of([(there.open(stranger, "foreign"), :move)])
+  received = there.deliver(stranger, edit message, stranger, anywhere)
+  if is_consumed {
+    here.consume(received, (edit _, edit _) => {})
+  } else {
+    here.discard(received)
+  }
+}
+
+test "ending a message in another kernel panics" {
+  sim.allow_panics(1)
+  is_consumed = each(false, true)
+  expect tasks.isolated(() => end_in_wrong_kernel(is_consumed)) fails tasks.StopReport {
+    reason: :panic,
+    ..,
+  }
+}
