@@ -66,7 +66,7 @@ demo/main.stet goes on to a refused delivery and a forwarded slice. Build and ru
   you discard the message that it came from.
 - A `Process` or a `Handle` of another `Kernel` is refused, and `discard` or `consume` panics if it's
   given another kernel's `Received`. Two kernels that have made n handles between them could only be
-  confused by a chance of about n in 2^62.
+  confused by a chance of about n in 2^62. A `Kernel` can't be copied, since the two would share an id.
 
 ## Speed
 

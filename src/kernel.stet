@@ -16,8 +16,9 @@ import ./refusal { Reason, Refusal }
 import ./rights { Rights, all_rights }
 
 // R is the caller's type of resource. A resource is dropped when its last handle is closed, so a
-// real file is closed then, and a type's cleanup runs.
-pub type Kernel<R: Owned> { processes: Processes, pool: Pool<R> }
+// real file is closed then, and a type's cleanup runs. A kernel can't be copied, since the copy
+// would share its id and go on to make the same handles for other resources.
+pub unique type Kernel<R: Owned> { processes: Processes, pool: Pool<R> }
 
 // Each kernel draws an id, by which it refuses another kernel's processes and handles. The id is at
 // most 2^62, which leaves almost as many serials above it.

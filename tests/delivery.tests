@@ -1,6 +1,7 @@
 import handles {
   Kernel, Message, Reason, Refusal, Transfer, all_rights, anywhere, may_read, may_write,
 }
+import /src/kernel { snapshot }
 import ./helpers { held, message_of, refusal_of }
 
 test "handles are moved or duplicated, and only their numbers change" {
@@ -73,10 +74,10 @@ test "a mistake in the last entry undoes the ones before it" {
     :overwritten => (message.bytes[8], expected) = (7, :not_a_handle)
   }
 
-  before = (kernel, message)
+  before = (snapshot(kernel), message)
   refused = refusal_of(edit kernel, ann, edit message, bo)
   expect refused == Refusal { reason: expected, offset: message.entries[2].offset }
-  expect (kernel, message) == before
+  expect (snapshot(kernel), message) == before
 }
 
 test "a full process can move a handle to itself" {

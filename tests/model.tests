@@ -5,6 +5,7 @@
 import handles { Entry, Field, Handle, Kernel, Layout, Message, Process, Received, Rights }
 import handles { Transfer, may_duplicate, may_read, may_transfer, may_write, no_rights }
 import random
+import /src/kernel { snapshot }
 
 type Right = transfer | duplicate | read | write
 
@@ -144,11 +145,11 @@ fn World.send(edit self, edit kernel: Kernel<Int>, sender: Process, take message
   to = @any_peer()
   fields = @any_fields()
   verdict = judge(@holdings, sender, message, to, fields)
-  (kernel_before, sent) = (copy kernel, copy message)
+  (kernel_before, sent) = (snapshot(kernel), copy message)
 
   arrived = kernel.deliver(sender, edit message, to.process, Layout.of(fields)) catch refusal {
     expect verdict is :refused(offset) and refusal.offset == offset
-    expect kernel == kernel_before and message == sent
+    expect snapshot(kernel) == kernel_before and message == sent
     @outcomes.add(refusal.reason.name)
     return
   }

@@ -1,4 +1,5 @@
 import handles { Field, Kernel, Layout, Refusal }
+import /src/kernel { snapshot }
 import ./helpers { held, message_of, refusal_of }
 
 test "handles in unknown fields are closed, and take no room in the receiver" {
@@ -24,10 +25,10 @@ test "a handle in an unknown field survives a refused delivery" {
   bo = kernel.spawn(handle_limit: 0)
   var message = message_of([(kernel.open(ann, "unknown"), :move), (kernel.open(ann, "b"), :move)])
 
-  before = (kernel, message)
+  before = (snapshot(kernel), message)
   refused = refusal_of(edit kernel, ann, edit message, bo, Layout.of([Field.at(4)]))
   expect refused == Refusal { reason: :table_full, offset: 4 }
-  expect (kernel, message) == before and held(kernel, ann) == ["unknown", "b"]
+  expect (snapshot(kernel), message) == before and held(kernel, ann) == ["unknown", "b"]
 }
 
 test "an unknown field can't be used to close another process's handle" {
