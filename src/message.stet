@@ -20,10 +20,24 @@ pub data Entry { offset: Int, handle: Handle, transfer: Transfer, rights: Rights
 pub data Message { bytes: List<u8> = [], entries: List<Entry> = [] }
 
 // Appends ordinary data.
-pub fn Message.add_bytes(edit self, bytes: [u8]) { @bytes.extend(bytes) }
+pub fn Message.add_bytes(edit self, bytes: [u8]) {
+  claim @bytes == old @bytes + bytes and @entries == old @entries
+
+  @bytes.extend(bytes)
+}
 
 // Appends a handle. The receiver gets the rights that are given here, or else all that it has.
 pub fn Message.add_handle(edit self, handle: Handle, transfer: Transfer, rights: Rights? = none) {
+  spec granted = match rights {
+    some(given) => given
+    none => handle.rights
+  }
+
+  claim @entries
+    == old @entries + [Entry { offset: old @bytes.size, handle, transfer, rights: granted }]
+  claim @bytes.size == old @bytes.size + 4 and (old @bytes).is_prefix_of(@bytes)
+  claim @bytes.le32(old @bytes.size) == handle.number
+
   @entries.push(Entry { offset: @bytes.size, handle, transfer, rights: rights else handle.rights })
   @bytes.put_le32(handle.number)
 }

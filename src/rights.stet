@@ -26,16 +26,34 @@ pub const may_write: Rights = Rights { bits: 1 << 3 }
 
 // Returns a right whose meaning is up to the caller, such as mapping a file.
 pub fn Rights.custom(number: CustomRight) -> Rights {
+  claim result.bits == 16 << number
+
   Rights { bits: u32(1) << (built_in_count + number) }
 }
 
-pub fn Rights.plus(self, other: Rights) -> Rights { Rights { bits: @bits | other.bits } }
+pub fn Rights.plus(self, other: Rights) -> Rights {
+  claim every bit in 0..32 { result.has_bit(bit) == (@has_bit(bit) or other.has_bit(bit)) } by bits
 
-pub fn Rights.without(self, other: Rights) -> Rights { Rights { bits: @bits & ~other.bits } }
+  Rights { bits: @bits | other.bits }
+}
+
+pub fn Rights.without(self, other: Rights) -> Rights {
+  claim every bit in 0..32 {
+    result.has_bit(bit) == (@has_bit(bit) and not other.has_bit(bit))
+  } by bits
+
+  Rights { bits: @bits & ~other.bits }
+}
 
 // Whether every one of the other's rights is in this set.
 pub fn Rights.includes(self, other: Rights) -> Bool {
   claim result == every bit in 0..32 { (other.bits >> bit) & 1 <= (@bits >> bit) & 1 } by bits
 
   other.bits & ~@bits == 0
+}
+
+spec fn Rights.has_bit(self, bit: Int) -> Bool {
+  require 0 <= bit < 32
+
+  (@bits >> bit) & 1 == 1
 }
