@@ -11,7 +11,7 @@ import ./layout { Layout }
 import ./message { Entry, Message, handle_size }
 import ./pool { Pool }
 import ./processes { Process, Processes }
-import ./received { Arrival, Received }
+import ./received { Arrival, Received, are_in_place }
 import ./refusal { Reason, Refusal }
 import ./rights { Rights, all_rights }
 

@@ -15,14 +15,17 @@ internal data Arrival { offset: Size, handle: Handle, is_taken: Bool = false }
 pub unique type Received {
   pub readonly receiver: Process,
   pub readonly bytes: List<u8>,
-  arrivals: List<Arrival>,  // These are in order of offset, and don't overlap.
+  arrivals: List<Arrival>,
 } must finish
+  claim are_in_place(@arrivals, @bytes)
 
 internal fn Received.new(
   receiver: Process,
   take bytes: List<u8>,
   take arrivals: List<Arrival>,
 ) -> Received {
+  proved require are_in_place(arrivals, bytes)
+
   Received { receiver, bytes, arrivals }
 }
 
@@ -30,9 +33,11 @@ internal fn Received.new(
 // offset it returns none, whatever the bytes there look like.
 pub fn Received.handle_at(self, offset: Int) -> Handle? {
   claim if result is some(handle) {
-    any arrival in @arrivals {
-      arrival.offset == offset and arrival.handle == handle and not arrival.is_taken
-    }
+    @carries(offset, handle) and @bytes.le32(offset) == handle.number
+  }
+
+  claim every handle: Handle {
+    if @carries(offset, handle) { result == handle }
   }
 
   @arrivals[try @find(offset)].handle
@@ -40,7 +45,16 @@ pub fn Received.handle_at(self, offset: Int) -> Handle? {
 
 // Like handle_at, but the handle becomes the caller's to close. Zeros are left in its place.
 pub fn Received.take_handle(edit self, offset: Int) -> Handle? {
-  claim result == (old self).handle_at(offset)
+  claim result == (old self).handle_at(offset) and @receiver == old @receiver
+  claim every at: Int {
+    every handle: Handle {
+      @carries(at, handle) == (at != offset and (old self).carries(at, handle))
+    }
+  }
+
+  claim @bytes.size == old @bytes.size and every at, byte in old @bytes {
+    @bytes[at] == if result is not none and offset <= at < offset + 4 { 0 } else { byte }
+  }
 
   edit arrival = @arrivals[try @find(offset)]
   arrival.is_taken = true
@@ -50,6 +64,11 @@ pub fn Received.take_handle(edit self, offset: Int) -> Handle? {
 
 // Returns the offsets of the handles that haven't been taken, in order.
 pub fn Received.handle_offsets(self) -> List<Int> {
+  claim every i in 1..result.size { result[i - 1] < result[i] }
+  claim every offset: Int {
+    result.has(offset) == any handle: Handle { @carries(offset, handle) }
+  }
+
   @arrivals.filter_map(arrival => if arrival.is_taken { none } else { Int(arrival.offset) })
 }
 
@@ -57,6 +76,11 @@ pub fn Received.handle_offsets(self) -> List<Int> {
 // them. Those stay in this message too, until the new one is delivered and moves them, so a slice
 // that's dropped or refused loses nothing. Deliver it before this message is discarded.
 pub fn Received.slice(self, start: Int, end: Int, transfer: Transfer) -> Message fails Refusal {
+  claim succeeds == @can_slice(start, end)
+  claim if succeeds {
+    result.bytes == @bytes[start..end] and @is_listed(start, end, transfer, result.entries, 0)
+  }
+
   var message = Message {}
   @append_slice(start, end, transfer, edit message)
   message
@@ -65,19 +89,14 @@ pub fn Received.slice(self, start: Int, end: Int, transfer: Transfer) -> Message
 // Like slice, but appends to a message, such as one that has a header already.
 pub fn Received.append_slice(self, start: Int, end: Int, transfer: Transfer, edit message: Message)
     fails Refusal {
+  spec kept = old message.entries.size
+
+  claim succeeds == @can_slice(start, end)
   claim if fails { identical(message, old message) }
   claim if succeeds { message.bytes == old message.bytes + @bytes[start..end] }
-
-  // Each new entry is for a handle that's in this message, and keeps its place and its rights.
   claim if succeeds {
-    every entry in message.entries[old message.entries.size..] {
-      any arrival in @arrivals {
-        not arrival.is_taken
-          and entry.offset - old message.bytes.size == arrival.offset - start
-          and entry.handle == arrival.handle
-          and entry.rights == arrival.handle.rights
-      }
-    }
+    (old message.entries).is_prefix_of(message.entries)
+      and @is_listed(start, end, transfer, message.entries[kept..], old message.bytes.size)
   }
 
   if not 0 <= start <= end <= @bytes.size { fail Refusal { reason: :out_of_bounds } }
@@ -101,6 +120,9 @@ internal fn Received.into_arrivals(take self) -> List<Arrival> {
 
 // Returns how many arrivals start before offset, and fails if it's in the middle of a handle.
 fn Received.cut(self, offset: Int) -> Int fails Refusal {
+  claim fails == @splits(offset)
+  claim if succeeds { result == @count_before(offset) }
+
   count = @count_before(offset)
   if @arrivals.get(count - 1) is some(last) and not last.is_taken {
     if offset < last.offset + handle_size { fail Refusal { reason: :splits_handle, offset } }
@@ -110,6 +132,9 @@ fn Received.cut(self, offset: Int) -> Int fails Refusal {
 }
 
 fn Received.count_before(self, offset: Int) -> Int {
+  claim 0 <= result <= @arrivals.size
+  claim every index, arrival in @arrivals { (index < result) == (arrival.offset < offset) }
+
   @arrivals.partition_point(arrival => arrival.offset < offset)
 }
 
@@ -117,4 +142,58 @@ fn Received.find(self, offset: Int) -> Int? {
   index = @count_before(offset)
   arrival = try @arrivals.get(index)
   if arrival.offset == offset and not arrival.is_taken { index } else { none }
+}
+
+// The claims above are written in terms of these definitions, which are never compiled.
+
+// The arrivals are in order and don't overlap, and the bytes hold the number of each that's left.
+internal spec fn are_in_place(arrivals: [Arrival], bytes: [u8]) -> Bool {
+  (every j in 0..arrivals.size {
+    every i in 0..j { arrivals[i].offset + 4 <= arrivals[j].offset }
+  })
+    and every arrival in arrivals {
+      arrival.is_taken or bytes.le32(arrival.offset) == arrival.handle.number
+    }
+}
+
+// Whether this handle arrived at this offset, and hasn't been taken out.
+pub spec fn Received.carries(self, offset: Int, handle: Handle) -> Bool {
+  any arrival in @arrivals {
+    arrival.offset == offset and arrival.handle == handle and not arrival.is_taken
+  }
+}
+
+// Whether an offset is in the middle of a handle.
+pub spec fn Received.splits(self, offset: Int) -> Bool {
+  any arrival in @arrivals {
+    not arrival.is_taken and arrival.offset < offset < arrival.offset + 4
+  }
+}
+
+pub spec fn Received.can_slice(self, start: Int, end: Int) -> Bool {
+  0 <= start <= end <= @bytes.size and not @splits(start) and not @splits(end)
+}
+
+// Whether these are the entries for the bytes from start up to end, once those are put at `to` in
+// another message. There's one for each handle, in order, with its rights and with this transfer.
+pub spec fn Received.is_listed(
+  self,
+  start: Int,
+  end: Int,
+  transfer: Transfer,
+  entries: [Entry],
+  to: Int,
+) -> Bool {
+  (every entry in entries {
+    to <= entry.offset <= to + (end - start) - 4
+      and @carries(entry.offset - to + start, entry.handle)
+      and entry.transfer == transfer
+      and entry.rights == entry.handle.rights
+  })
+    and (every arrival in @arrivals {
+      if start <= arrival.offset < end and not arrival.is_taken {
+        any entry in entries { entry.offset - to == arrival.offset - start }
+      }
+    })
+    and every i in 1..entries.size { entries[i - 1].offset + 4 <= entries[i].offset }
 }
