@@ -99,9 +99,9 @@ internal fn HandleTable.insert(
 // Undoes the latest change, which has to be this handle's insert, and returns its resource's id.
 // The table keeps the slot only if it's one of the first kept_slots.
 internal fn HandleTable.retract(edit self, handle: Handle, kept_slots: Size) -> u32 {
-  require @get(handle) is not none
-  require handle.number <= kept_slots or handle.number == @slots.size == @first_vacant
+  proved require @can_retract(handle, kept_slots)
   claim (old self).adds(self, handle, result)
+  claim @slots.size == old @slots.size - Int(handle.number > kept_slots)
 
   if handle.number <= kept_slots { return @remove(handle) }
   @first_vacant -= 1
@@ -110,8 +110,8 @@ internal fn HandleTable.retract(edit self, handle: Handle, kept_slots: Size) -> 
 
 // Removes a handle that this table holds, and returns the id of its resource.
 internal fn HandleTable.remove(edit self, handle: Handle) -> u32 {
-  require @get(handle) is not none
-  claim (old self).adds(self, handle, result)
+  proved require @get(handle) is not none
+  claim (old self).adds(self, handle, result) and @slots.size == old @slots.size
 
   index = handle.number - 1
   proof open_slot_is_off_chain(@slots, @first_vacant, @vacancies(), index)
@@ -122,8 +122,8 @@ internal fn HandleTable.remove(edit self, handle: Handle) -> u32 {
 
 // Undoes the latest change, which has to be this handle's removal.
 internal fn HandleTable.restore(edit self, handle: Handle, resource: u32) {
-  require handle.number - 1 == @first_vacant < @slots.size
-  claim @adds(old self, handle, resource)
+  proved require @can_restore(handle)
+  claim @adds(old self, handle, resource) and @slots.size == old @slots.size
 
   slot = open_slot(handle, resource)
   spec next = @slots[@first_vacant].link
@@ -159,6 +159,41 @@ internal spec fn HandleTable.adds(self, other: HandleTable, handle: Handle, reso
     and (every id: Int { @count_of(id) == other.count_of(id) + Int(id == resource) })
     and @size() == other.size() + 1
     and @limit == other.limit
+    and @fills_next_slot(other, handle, resource)
+}
+
+// Whether the handle is in the slot that the other would use next, and all else is laid out alike.
+// This leaves only one table that a change could have come from, which is why it can be undone.
+spec fn HandleTable.fills_next_slot(
+  self,
+  other: HandleTable,
+  handle: Handle,
+  resource: u32,
+) -> Bool {
+  index = handle.number - 1
+  slot = open_slot(handle, resource)
+  index == other.first_vacant
+    and if index >= other.slots.size {
+      @slots == other.slots + [slot] and @first_vacant == @slots.size
+    } else {
+      @slots == other.slots.with_item_at(index, slot)
+        and other.slots[index] == vacant_slot(@first_vacant)
+    }
+}
+
+internal spec fn HandleTable.can_restore(self, handle: Handle) -> Bool {
+  handle.number - 1 == @first_vacant < @slots.size
+}
+
+internal spec fn HandleTable.can_retract(self, handle: Handle, kept_slots: Int) -> Bool {
+  @get(handle) is not none
+    and (handle.number <= kept_slots or handle.number == @slots.size == @first_vacant)
+}
+
+// Whether each slot after the first so many holds a handle with at least this serial.
+internal spec fn HandleTable.is_new_after(self, slot_count: Int, serial: Int) -> Bool {
+  slot_count <= @slots.size
+    and every index, slot in @slots { index < slot_count or slot.serial >= serial }
 }
 
 // Whether the links from this index pass just this many slots, all vacant, before they end.

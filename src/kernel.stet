@@ -4,7 +4,7 @@
 // types in their signatures are public too. Callers get the same names from handles.stet.
 pub module
 
-part delivery
+part delivery, delivery_steps
 
 import ./handle_table { Handle, Serial }
 import ./layout { Layout }
