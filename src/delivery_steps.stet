@@ -20,6 +20,13 @@ spec fn Delivery.stage<R: Owned>(
   Stage { delivery: self, processes, pool, bytes }
 }
 
+// Each resource's count is that of its handles, with those that wait to be closed.
+spec fn counts_agree<R: Owned>(processes: Processes, pool: Pool<R>, unwanted: [u32]) -> Bool {
+  every id: Int {
+    pool.count_of(id) == processes.count_of(id) + unwanted.count(each => each == id)
+  }
+}
+
 // Both processes are running, and each slot that the receiver has gained holds a new handle.
 spec fn Delivery.is_under_way(self, processes: Processes) -> Bool {
   processes.is_running(@sender)

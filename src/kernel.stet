@@ -19,6 +19,17 @@ import ./rights { Rights, all_rights }
 // real file is closed then, and a type's cleanup runs. A kernel can't be copied, since the copy
 // would share its id and go on to make the same handles for other resources.
 pub unique type Kernel<R: Owned> { processes: Processes, pool: Pool<R> }
+  // A resource's count is the number of handles that name it.
+  claim every id: Int { @pool.count_of(id) == @processes.count_of(id) }
+
+// A resource is open exactly as long as some process holds a handle to it.
+pub proof fn Kernel.is_open_while_named(self, id: u32) {
+  claim (@stored(id) is not none) == any process: Process {
+    any handle: Handle { @target(process, handle) == id }
+  }
+
+  @processes.counts_its_handles(id)
+}
 
 // Each kernel draws an id, by which it refuses another kernel's processes and handles. The id is at
 // most 2^62, which leaves almost as many serials above it.
@@ -33,7 +44,13 @@ pub fn Kernel.spawn(edit self, handle_limit: u32 = 0xffff_ffff) -> Process {
 
 // Ends a process, and closes all of its handles.
 pub fn Kernel.exit(edit self, process: Process) fails Refusal {
-  for handle in @handles(process) { @close(process, handle) }
+  handles = @handles(process)
+  for index, handle in handles {
+    invariant every each: Handle { @holds(process, each) == handles[index..].has(each) }
+
+    @close(process, handle)
+  }
+
   @processes.end(process)
 }
 
@@ -123,7 +140,17 @@ fn Kernel.resource_id(self, process: Process, handle: Handle) -> u32 fails Refus
   @processes.get(process, handle) else fail Refusal { reason: :bad_handle }
 }
 
+// The claims above are written in terms of these definitions, which are never compiled.
+
+// The id of the resource that a handle names, if the process is running and holds that handle.
+pub spec fn Kernel.target(self, process: Process, handle: Handle) -> u32? {
+  @processes.target(process, handle)
+}
+
 // Whether a process is running, and holds this handle with exactly these rights.
 pub spec fn Kernel.holds(self, process: Process, handle: Handle) -> Bool {
-  @processes.holds(process, handle)
+  @target(process, handle) is not none
 }
+
+// The resource with this id, if it's open.
+pub spec fn Kernel.stored(self, id: u32) -> R? { @pool.stored(id) }

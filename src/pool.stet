@@ -51,7 +51,7 @@ internal fn Pool.get(self, id: u32) -> edit R {
 }
 
 internal fn Pool.retain(edit self, id: u32) {
-  require @counts[id] > 0
+  proved require @count_of(id) > 0
   claim @retains(old self, id)
 
   @counts[id] += 1
@@ -59,7 +59,7 @@ internal fn Pool.retain(edit self, id: u32) {
 
 // Counts one handle fewer, and drops the resource if that was its last.
 internal fn Pool.release(edit self, id: u32) {
-  require @counts[id] > 0
+  proved require @count_of(id) > 0
   claim @differs(old self, id, -1)
   claim if @count_of(id) > 0 { (old self).retains(self, id) }
 

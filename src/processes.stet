@@ -16,21 +16,45 @@ internal type Processes {
   tables: List<HandleTable?>,  // A process that has exited has none.
   internal readonly next_serial: Serial,
 }
+  claim @kernel_id <= @next_serial
+  // Every handle that's held has a serial that this kernel has given out.
+  claim every process: Process {
+    every handle: Handle {
+      if @holds(process, handle) { @kernel_id <= handle.serial < @next_serial }
+    }
+  }
 
 // The serials count up from the kernel's id, so a handle needs no other field to tell it from those
 // of a kernel whose id is far away.
 internal fn Processes.new(kernel_id: Serial) -> Processes {
+  claim every id: Int { result.count_of(id) == 0 }
+
   Processes { kernel_id, tables: [], next_serial: kernel_id }
 }
 
 internal fn Processes.spawn(edit self, handle_limit: u32) -> Process {
+  claim @has_same_handles(old self)
+  claim not (old self).has_spawned(result) and @room(result) == handle_limit
+  claim every each: Process {
+    @is_running(each) == (each == result or (old self).is_running(each))
+  }
+
   process = Process { kernel_id: @kernel_id, index: @tables.size }
   @tables.push(HandleTable.new(handle_limit))
   process
 }
 
 // Ends a process that has no handles left.
-internal fn Processes.end(edit self, process: Process) { @tables[process.index] = none }
+internal fn Processes.end(edit self, process: Process) {
+  proved require @is_running(process) and every handle: Handle { not @holds(process, handle) }
+  claim @has_same_handles(old self)
+  claim every each: Process {
+    @is_running(each) == (each != process and (old self).is_running(each))
+  }
+
+  proof if @table(process) is some(handles) { handles.counts_its_handles() }
+  @tables[process.index] = none
+}
 
 internal fn Processes.has_spawned(self, process: Process) -> Bool {
   process.kernel_id == @kernel_id and process.index < @tables.size
@@ -49,18 +73,26 @@ internal fn Processes.check_running(self, process: Process) fails Refusal {
 internal fn Processes.get(self, process: Process, handle: Handle) -> u32? {
   proved require @is_running(process)
   claim result == @target(process, handle)
+  claim if result is some(id) { @count_of(id) > 0 }
 
   @table_of(process).get(handle)
 }
 
 internal fn Processes.find(self, process: Process, number: u32) -> Handle? {
   proved require @is_running(process)
+  claim every handle: Handle {
+    (result == handle) == (handle.number == number and @holds(process, handle))
+  }
 
   @table_of(process).find(number)
 }
 
 internal fn Processes.handles(self, process: Process) -> List<Handle> {
   proved require @is_running(process)
+  claim every handle: Handle { result.has(handle) == @holds(process, handle) }
+  claim every j in 0..result.size {
+    every i in 0..j { result[i].number < result[j].number }
+  }
 
   @table_of(process).handles()
 }
@@ -73,7 +105,9 @@ internal fn Processes.insert(edit self, process: Process, id: u32, rights: Right
   claim (result is none) == ((old self).room(process) == 0)
   claim if result is none { identical(self, old self) }
   claim if result is some(handle) {
-    @inserts(old self, process, handle, id) and handle.rights == rights
+    @inserts(old self, process, handle, id)
+      and @adds(old self, process, handle, id)
+      and handle.rights == rights
   }
 
   serial = @next_serial
@@ -103,6 +137,7 @@ internal fn Processes.retract(
 internal fn Processes.remove(edit self, process: Process, handle: Handle) -> u32 {
   proved require @holds(process, handle)
   claim @removes(old self, process, handle, result)
+  claim (old self).adds(self, process, handle, result)
 
   @table_of(process).remove(handle)
 }
@@ -135,6 +170,40 @@ internal spec fn Processes.target(self, process: Process, handle: Handle) -> u32
 // Whether a process is running, and holds this handle with exactly these rights.
 internal spec fn Processes.holds(self, process: Process, handle: Handle) -> Bool {
   @target(process, handle) is not none
+}
+
+// How many handles name a resource, in all processes together.
+internal spec fn Processes.count_of(self, id: Int) -> Int {
+  @tables.sum(entry => if entry is some(handles) { handles.count_of(id) } else { 0 })
+}
+
+internal spec fn Processes.has_same_handles(self, other: Processes) -> Bool {
+  (every process: Process {
+    every handle: Handle { @target(process, handle) == other.target(process, handle) }
+  }) and every id: Int { @count_of(id) == other.count_of(id) }
+}
+
+// Whether these processes hold what the others do, and one more handle, which names this resource.
+internal spec fn Processes.adds(
+  self,
+  other: Processes,
+  process: Process,
+  handle: Handle,
+  id: u32,
+) -> Bool {
+  @target(process, handle) == id
+    and not other.holds(process, handle)
+    and (every holder: Process {
+      every each: Handle {
+        (holder == process and each == handle)
+          or @target(holder, each) == other.target(holder, each)
+      }
+    })
+    and (every each: Int { @count_of(each) == other.count_of(each) + Int(each == id) })
+    and every holder: Process {
+      @is_running(holder) == other.is_running(holder)
+        and @room(holder) == other.room(holder) - Int(holder == process)
+    }
 }
 
 // How many more handles a process could hold.
@@ -199,4 +268,22 @@ spec fn Processes.changes_only(self, before: Processes, process: Process) -> Boo
   @kernel_id == before.kernel_id
     and before.has_spawned(process)
     and identical(@tables, before.tables.with_item_at(process.index, @table(process)))
+}
+
+// A resource's count is above 0 exactly when some process holds a handle to it.
+internal proof fn Processes.counts_its_handles(self, id: Int) {
+  claim @count_of(id) >= 0
+  claim (@count_of(id) > 0) == any process: Process {
+    any handle: Handle { @target(process, handle) is some(named) and named == id }
+  }
+
+  prove every index, entry in @tables {
+    if entry is some(handles) and handles.count_of(id) > 0 {
+      any handle: Handle {
+        @target(Process { kernel_id: @kernel_id, index }, handle) is some(named) and named == id
+      }
+    }
+  } by {
+    if entry is some(handles) { handles.counts_its_handles() }
+  }
 }
