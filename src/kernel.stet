@@ -21,6 +21,8 @@ import ./rights { Rights, all_rights }
 pub unique type Kernel<R: Owned> { processes: Processes, pool: Pool<R> }
   // A resource's count is the number of handles that name it.
   claim every id: Int { @pool.count_of(id) == @processes.count_of(id) }
+  // What the caller does with a resource or a kernel that it's lent is up to the caller.
+  claim every pub method except [resource, consume] { @follows(old self) }
 
 // A resource is open exactly as long as some process holds a handle to it.
 pub proof fn Kernel.is_open_while_named(self, id: u32) {
@@ -34,18 +36,47 @@ pub proof fn Kernel.is_open_while_named(self, id: u32) {
 // Each kernel draws an id, by which it refuses another kernel's processes and handles. The id is at
 // most 2^62, which leaves almost as many serials above it.
 pub fn Kernel.new() -> Kernel<R> uses Random {
+  claim every process: Process { not result.is_running(process) }
+
   Kernel { processes: Processes.new(1 + Random.below(1 << 62)), pool: Pool.new() }
+}
+
+// Unless one kernel's serials have run into the other's, they share no process and no handle.
+pub proof fn Kernel.is_apart_from(self, other: Kernel<R>, here: Process, there: Process) {
+  require @processes.next_serial < other.processes.kernel_id
+  claim not (@is_running(here) and other.is_running(here))
+  claim every handle: Handle { not (@holds(here, handle) and other.holds(there, handle)) }
 }
 
 // Starts a process that can hold at most handle_limit handles at once.
 pub fn Kernel.spawn(edit self, handle_limit: u32 = 0xffff_ffff) -> Process {
+  claim @room(result) == handle_limit and not (old self).is_running(result)
+  claim every each: Process {
+    @is_running(each) == (each == result or (old self).is_running(each))
+  }
+
+  claim @processes.has_same_handles(old @processes)
+
   @processes.spawn(handle_limit)
 }
 
 // Ends a process, and closes all of its handles.
 pub fn Kernel.exit(edit self, process: Process) fails Refusal {
+  claim succeeds == (old self).is_running(process)
+  claim if fails { identical(self, old self) }
+  claim every each: Process {
+    @is_running(each) == (each != process and (old self).is_running(each))
+  }
+
+  claim every holder: Process {
+    every handle: Handle {
+      holder == process or @target(holder, handle) == (old self).target(holder, handle)
+    }
+  }
+
   handles = @handles(process)
   for index, handle in handles {
+    invariant @follows(old self)
     invariant every each: Handle { @holds(process, each) == handles[index..].has(each) }
 
     @close(process, handle)
@@ -61,6 +92,16 @@ pub fn Kernel.open(
   take resource: R,
   rights: Rights = all_rights,
 ) -> Handle fails Refusal {
+  claim if (old self).room(process) > 0 and old @pool.open_count() < 1 << 32 { succeeds }
+  claim if fails { identical(self, old self) }
+  claim if succeeds {
+    result.rights == rights
+      and @target(process, result) is some(id)
+      and (old self).stored(id) is none
+      and identical(@stored(id), some(resource))
+      and @processes.adds(old @processes, process, result, id)
+  }
+
   id = @pool.next_id() else fail Refusal { reason: :too_many_resources }
   @processes.check_running(process)
   handle = @processes.insert(process, id, rights) else fail Refusal { reason: :table_full }
@@ -69,6 +110,13 @@ pub fn Kernel.open(
 }
 
 pub fn Kernel.close(edit self, process: Process, handle: Handle) fails Refusal {
+  claim never panics
+  claim if (old self).target(process, handle) is some(id) {
+    succeeds and (old @processes).adds(@processes, process, handle, id)
+  } else {
+    fails and identical(self, old self)
+  }
+
   id = @resource_id(process, handle)
   _ = @processes.remove(process, handle)
   @pool.release(id)
@@ -78,13 +126,29 @@ pub fn Kernel.close(edit self, process: Process, handle: Handle) fails Refusal {
 // delivered the message, since a refusal would leave those handles open for good.
 pub fn Kernel.discard(edit self, take received: Received) {
   require @processes.has_spawned(received.receiver), "the message belongs to another kernel"
+  claim never panics
+  claim every holder: Process {
+    every handle: Handle {
+      is_in_message = holder == received.receiver and received.owns(handle)
+      @target(holder, handle)
+        == if is_in_message { none } else { (old self).target(holder, handle) }
+    }
+  }
 
   receiver = received.receiver
   arrivals = received.into_arrivals()
 
   // A process that has exited has closed them already.
   if not @processes.is_running(receiver) { return }
-  for arrival in arrivals {
+  for index, arrival in arrivals {
+    invariant every holder: Process {
+      every handle: Handle {
+        is_closed = holder == receiver
+          and any done in arrivals[..index] { done.handle == handle and not done.is_taken }
+        @target(holder, handle) == if is_closed { none } else { (old self).target(holder, handle) }
+      }
+    }
+
     // The receiver may have closed a handle, or moved it on, without taking it out.
     if not arrival.is_taken and @processes.get(receiver, arrival.handle) is not none {
       @pool.release(@processes.remove(receiver, arrival.handle))
@@ -119,8 +183,22 @@ pub fn Kernel.resource(self, process: Process, handle: Handle, needs: Rights) ->
   @pool.get(id)
 }
 
+// A function that lends a place can't have claims, so these are resource's.
+pub proof fn Kernel.lends_the_target(self, process: Process, handle: Handle, needs: Rights) {
+  claim if @target(process, handle) is some(id) and handle.rights.includes(needs) {
+    identical(@stored(id), some(@resource(process, handle, needs)))
+  } else {
+    @resource(process, handle, needs) fails Refusal
+  }
+}
+
 // Returns all of a process's handles, in order of number.
 pub fn Kernel.handles(self, process: Process) -> List<Handle> fails Refusal {
+  claim succeeds == @is_running(process)
+  claim if succeeds {
+    every handle: Handle { result.has(handle) == @holds(process, handle) }
+  }
+
   @processes.check_running(process)
   @processes.handles(process)
 }
@@ -128,12 +206,21 @@ pub fn Kernel.handles(self, process: Process) -> List<Handle> fails Refusal {
 // Returns the handle that a process holds under a number, as a simulated system call would need.
 // Don't give it a number from a message's bytes, since only the message knows which are handles.
 pub fn Kernel.find_handle(self, process: Process, number: u32) -> Handle fails Refusal {
+  claim if succeeds { result.number == number and @holds(process, result) }
+  claim every handle: Handle {
+    if handle.number == number and @holds(process, handle) { succeeds }
+  }
+
   @processes.check_running(process)
   @processes.find(process, number) else fail Refusal { reason: :bad_handle }
 }
 
 // Returns how many resources are open, in all processes together.
-pub fn Kernel.resource_count(self) -> Int { @pool.size() }
+pub fn Kernel.resource_count(self) -> Int {
+  claim result == @pool.open_count()
+
+  @pool.size()
+}
 
 fn Kernel.resource_id(self, process: Process, handle: Handle) -> u32 fails Refusal {
   @processes.check_running(process)
@@ -141,6 +228,11 @@ fn Kernel.resource_id(self, process: Process, handle: Handle) -> u32 fails Refus
 }
 
 // The claims above are written in terms of these definitions, which are never compiled.
+
+pub spec fn Kernel.is_running(self, process: Process) -> Bool { @processes.is_running(process) }
+
+// How many more handles a process could hold. It's 0 if the process isn't running.
+pub spec fn Kernel.room(self, process: Process) -> Int { @processes.room(process) }
 
 // The id of the resource that a handle names, if the process is running and holds that handle.
 pub spec fn Kernel.target(self, process: Process, handle: Handle) -> u32? {
@@ -154,3 +246,9 @@ pub spec fn Kernel.holds(self, process: Process, handle: Handle) -> Bool {
 
 // The resource with this id, if it's open.
 pub spec fn Kernel.stored(self, id: u32) -> R? { @pool.stored(id) }
+
+// Whether this kernel could come after the other. No resource that's still open has been changed.
+// Each handle either names what it did before, or is new, so one that has gone never comes back.
+spec fn Kernel.follows(self, before: Kernel<R>) -> Bool {
+  @pool.keeps(before.pool) and @processes.follows(before.processes)
+}

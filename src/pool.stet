@@ -96,3 +96,10 @@ internal spec fn Pool.retains(self, other: Pool<R>, id: Int) -> Bool {
     and identical(@resources, other.resources)
     and @vacant == other.vacant
 }
+
+// Whether each resource that's open in both pools is the same in both.
+internal spec fn Pool.keeps(self, other: Pool<R>) -> Bool {
+  every id: Int {
+    @stored(id) is none or other.stored(id) is none or identical(@stored(id), other.stored(id))
+  }
+}

@@ -12,7 +12,7 @@ pub type Process { kernel_id: Serial, index: Size }
 Process is Equal
 
 internal type Processes {
-  kernel_id: Serial,
+  internal readonly kernel_id: Serial,
   tables: List<HandleTable?>,  // A process that has exited has none.
   internal readonly next_serial: Serial,
 }
@@ -204,6 +204,17 @@ internal spec fn Processes.adds(
       @is_running(holder) == other.is_running(holder)
         and @room(holder) == other.room(holder) - Int(holder == process)
     }
+}
+
+// Whether each handle either names what it did before, or has a serial that wasn't given out then.
+internal spec fn Processes.follows(self, before: Processes) -> Bool {
+  @kernel_id == before.kernel_id and @next_serial >= before.next_serial and every process: Process {
+    every handle: Handle {
+      if @holds(process, handle) and handle.serial < before.next_serial {
+        @target(process, handle) == before.target(process, handle)
+      }
+    }
+  }
 }
 
 // How many more handles a process could hold.

@@ -163,6 +163,11 @@ pub spec fn Received.carries(self, offset: Int, handle: Handle) -> Bool {
   }
 }
 
+// The same, at any offset.
+pub spec fn Received.owns(self, handle: Handle) -> Bool {
+  any arrival in @arrivals { arrival.handle == handle and not arrival.is_taken }
+}
+
 // Whether an offset is in the middle of a handle.
 pub spec fn Received.splits(self, offset: Int) -> Bool {
   any arrival in @arrivals {
