@@ -62,6 +62,7 @@ pub fn Kernel.spawn(edit self, handle_limit: u32 = 0xffff_ffff) -> Process {
 
 // Ends a process, and closes all of its handles.
 pub fn Kernel.exit(edit self, process: Process) fails Refusal {
+  claim never panics
   claim succeeds == (old self).is_running(process)
   claim if fails { identical(self, old self) }
   claim every each: Process {
