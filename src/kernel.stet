@@ -23,6 +23,10 @@ pub unique type Kernel<R: Owned> { processes: Processes, pool: Pool<R> }
   claim every id: Int { @pool.count_of(id) == @processes.count_of(id) }
   // What the caller does with a resource or a kernel that it's lent is up to the caller.
   claim every pub method except [resource, consume] { @follows(old self) }
+  // No other call starts or ends a process.
+  claim every pub method except [spawn, exit, resource, consume] {
+    every each: Process { @is_running(each) == (old self).is_running(each) }
+  }
 
 // A resource is open exactly as long as some process holds a handle to it.
 pub proof fn Kernel.is_open_while_named(self, id: u32) {
