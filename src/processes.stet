@@ -64,6 +64,13 @@ internal fn Processes.is_running(self, process: Process) -> Bool {
   @has_spawned(process) and @tables[process.index] is not none
 }
 
+// The other claims are written in terms of is_running, so this says what it has to mean.
+internal proof fn Processes.runs_only_its_own(self, process: Process) {
+  claim @is_running(process)
+    == (process.kernel_id == @kernel_id
+      and any index, entry in @tables { index == process.index and entry is not none })
+}
+
 internal fn Processes.check_running(self, process: Process) fails Refusal {
   if not @is_running(process) { fail Refusal { reason: :no_such_process } }
 }
