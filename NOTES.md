@@ -7,11 +7,14 @@
 - **What is a field that the receiver doesn't know?** The spec names no format. Here the receiver
   lists the byte ranges where it expects handles, and a handle that isn't wholly inside one of them
   is closed.
+- **Can a program have several kernels?** The spec doesn't say. Here it can, and each draws a random
+  id to tell its own handles from another's. So an importer has to grant `may use Random`, and a
+  kernel can't be copied. The other way would be for the caller to pass in an id, and keep it unique.
 
 ## Rules that must always hold
 1. Either every handle is delivered, or both processes keep exactly what they had.
 2. Ordinary data is never read as a handle, in a whole message or in a slice of one.
-3. A receiver never gains a right that the sender didn't hold.
+3. A receiver never gains a right that the sender didn't hold and grant.
 4. A delivered handle names the resource that the sender meant, and no other byte changes.
 5. A handle in a field that the receiver doesn't know never reaches it.
 6. Nothing leaks: a resource is closed when its last handle goes, and never before. That includes

@@ -76,26 +76,60 @@ reads the data between handles, and a slice copies its own bytes once. bench/mai
 
 ## What's proved
 
-For any message, however its side table was written, when a delivery succeeds:
-- The received message gives out a handle only at an offset that's in the side table and inside a
-  field of the `Layout`.
-- That handle has no right that the handle in the side table lacked. If the sender and the receiver
-  differ, the sender really held that handle, with those rights.
-- The message keeps its size, and every byte outside the listed handles is unchanged.
+**A delivery,** of any message, however its side table was written, even from a process to itself:
+- If it's refused, the message and the whole kernel are exactly as they were.
+- It's accepted exactly when both processes are running and each entry is sound. That means that the
+  bytes hold its handle's number, it starts after the entry before, the sender still holds the handle
+  and has the rights to send it so, and the receiver has room for it at that point.
+- Each handle in a field of the `Layout` arrives as a new handle, with just the rights that were
+  granted. It names the sender's resource, and its number is in the bytes.
+- A handle in any other place leaves four zeros, and doesn't reach the receiver.
+- The received message gives out no other handle, keeps its size, and has every other byte unchanged.
+- The sender loses the handles that it moved, and the receiver gains those in the message. No process
+  gains or loses any other, and nobody gains a right that the sender lacked.
+- It ends, and doesn't panic. That leaves out the two helpers that add 1 to a 63-bit counter, for a
+  new handle and for a duplicate.
 
-Also, a slice has exactly the bytes that were asked for. Each handle that it lists was in the
-original, at the same place and with the same rights. The proofs are checked with Int as the type of
-resource.
+**Resources and processes:**
+- Between calls, a resource is open exactly if some process holds a handle to it, and
+  `resource_count` is how many are.
+- No call changes an open resource, makes a handle name another one, or revives a handle that has
+  gone. That leaves out what your own code does with what `resource` or `consume` lends it.
+- `open` adds one handle to the resource that it was given, and succeeds if there's room. `close`
+  removes one. `exit` removes all of one process's, and `discard` those still in the message. None
+  of them touches another handle, and one that's refused changes nothing.
+- `resource` returns the handle's own resource, exactly when the process holds the handle and it has
+  the rights asked for. `handles` and `find_handle` give just what the process holds.
+- Two kernels share no process or handle, as long as their serials don't meet. Each counts up from
+  its id, by one for each handle.
 
-The compiler refuses a program that could drop a `Received` without discarding it, other than by a
-panic.
+**Messages and layouts:**
+- `add_handle` records the handle, transfer and rights that it was given, at the right offset.
+- A `Layout` covers just the handles that are wholly inside one of its fields, and `anywhere` covers
+  all of any message.
+- `take_handle` zeroes that handle's four bytes, and changes no other byte or handle.
+- `slice` and `append_slice` give exactly the bytes that were asked for. They list each handle that's
+  still among those and no other, in place, with its rights and the transfer that was asked for.
+  They're refused only if the range is outside the message or cuts a handle in two.
+
+The proofs are checked with Int as the type of resource, and assume that memory doesn't run out.
+Apart from `deliver`, `close`, `exit` and `discard`, they say nothing about a call that panics.
+
+The compiler refuses a program that copies a `Kernel`, or could drop a `Received` without discarding
+it, other than by a panic.
+
+## What's checked at run time
+
+`discard` and `consume` panic if the message came from a kernel with another id. Its handles then
+stay open in their own kernel.
 
 ## What's only tested
 
-Random programs run on the package and on a plain model, and are compared after every step. That's
-what checks these:
-- A refused delivery leaves the message and the whole kernel exactly as they were.
-- A valid message is accepted, and each handle in a known field arrives and names the right resource.
-- The processes gain and lose no handles but those, and unknown fields' handles are closed.
-- A slice has all of its handles, and splits none.
-- A resource is closed with its last handle, after a discard or an exit too, and never before.
+- Each kernel gets a different id, and the panic above happens.
+- A resource's cleanup runs when it's closed, and not during a refused delivery.
+- `consume` discards the message, even if its closure fails.
+- Which reason and offset a `Refusal` has.
+- The 32 rights are all different.
+- A million handles take linear time.
+
+Random programs also run on the package and on a plain model, and are compared after every step.
