@@ -24,6 +24,20 @@ test "a handle or a process of another kernel is refused" {
   expect held(here, ann) == ["own"] and held(there, stranger) == ["foreign"]
 }
 
+// A test that has parameters gets generated answers from Random, and so do an importer's tests.
+// Ids that are merely close are no good either, so one kernel has used some handles already.
+test "kernels are told apart in a generated run too" (used: u8) {
+  var here = Kernel<Text>.new(), there = Kernel<Text>.new()
+  (ann, stranger) = (here.spawn(), there.spawn())
+  for _ in 0..used { here.close(ann, here.open(ann, "earlier")) }
+  (own, foreign) = (here.open(ann, "own"), there.open(stranger, "foreign"))
+
+  expect here.resource(ann, foreign, may_read) fails Refusal { reason: :bad_handle, .. }
+  expect there.close(stranger, own) fails Refusal { reason: :bad_handle, .. }
+  expect here.exit(stranger) fails Refusal { reason: :no_such_process, .. }
+  expect held(here, ann) == ["own"] and held(there, stranger) == ["foreign"]
+}
+
 fn end_in_wrong_kernel(is_consumed: Bool) {
   var here = Kernel<Text>.new(), there = Kernel<Text>.new()
   (ann, stranger) = (here.spawn(), there.spawn())
