@@ -6,6 +6,7 @@ pub module
 
 part delivery, delivery_steps
 
+import clock { random_id }
 import ./handle_table { Handle, Serial }
 import ./layout { Layout }
 import ./message { Entry, Message, handle_size }
@@ -42,7 +43,8 @@ pub proof fn Kernel.is_open_while_named(self, id: u32) {
 pub fn Kernel.new() -> Kernel<R> uses Random {
   claim every process: Process { not result.is_running(process) }
 
-  Kernel { processes: Processes.new(1 + Random.below(1 << 62)), pool: Pool.new() }
+  // Random.below won't do, since its answers repeat in a test that has parameters.
+  Kernel { processes: Processes.new(1 + random_id(1 << 62)), pool: Pool.new() }
 }
 
 // Unless one kernel's serials have run into the other's, they share no process and no handle.
