@@ -71,3 +71,42 @@ test "a handle that was taken out isn't forwarded" {
     expect received.slice(2, 5, :move) == Message { bytes: [':', 0, 0] }
   })
 }
+
+test "a slice that outlives its original is refused, and nothing leaks" {
+  var kernel = Kernel<Text>.new()
+  (proxy, server) = (kernel.spawn(), kernel.spawn())
+  var late = kernel.consume(
+    receive_sample(edit kernel, proxy),
+    (edit _, edit received) => received.slice(0, 12, :move),
+  )
+
+  expect kernel.resource_count() == 0
+  for name in ["reuses one number", "reuses the other"] { _ = kernel.open(proxy, name) }
+  expect refusal_of(edit kernel, proxy, edit late, server)
+    == Refusal { reason: :bad_handle, offset: 3 }
+}
+
+test "a slice with a handle that has gone is refused, until that one is taken out" {
+  var kernel = Kernel<Text>.new()
+  (proxy, server) = (kernel.spawn(), kernel.spawn())
+  is_closed = each(false, true)
+  kernel.consume(receive_sample(edit kernel, proxy), (edit lent, edit received) => {
+    if is_closed {
+      lent.close(proxy, received.handle_at(3) else panic("the pipe is in the message"))
+    } else {
+      var first = received.slice(3, 7, :move)
+      expect refusal_of(edit lent, proxy, edit first, server) is none
+    }
+
+    _ = lent.open(proxy, "newer")
+    var whole = received.slice(0, 12, :move)
+    expect refusal_of(edit lent, proxy, edit whole, server)
+      == Refusal { reason: :bad_handle, offset: 3 }
+
+    _ = received.take_handle(3)
+    whole = received.slice(0, 12, :move)
+    expect refusal_of(edit lent, proxy, edit whole, server) is none
+  })
+
+  expect held(kernel, proxy) == ["newer"] and kernel.resource_count() == 1
+}

@@ -60,6 +60,17 @@ test "a resource's cleanup runs when it's closed, or when its process exits" {
   expect kernel.exit(process) fails Refusal { reason: :no_such_process, .. }
 }
 
+test "a refused open drops its resource, and a kernel that's dropped closes the rest" {
+  var kernel = Kernel<File>.new()
+  process = kernel.spawn(handle_limit: 1)
+  _ = kernel.open(process, File { id: 1 })
+  expect kernel.open(process, File { id: 2 }) fails Refusal { reason: :table_full, .. }
+  expect Files.close.calls.map(call => call.args.id) == [2]
+
+  _ = take kernel
+  expect Files.close.calls.map(call => call.args.id) == [2, 1]
+}
+
 test "a delivery runs a cleanup only when it succeeds, and only for a last handle" {
   var kernel = Kernel<File>.new()
   (ann, bo) = (kernel.spawn(), kernel.spawn(handle_limit: 1))
