@@ -1,15 +1,27 @@
 # Notes
 
 ## Open questions about the spec
+- **Should data be refused where the receiver expects a handle?** Here it arrives unchanged, and
+  `handle_at` says that it's no handle. But a receiver that reads those four bytes itself, and gives
+  the number to `find_handle`, gets one of its own handles, chosen by the sender. So rule 2 holds
+  only for receivers that use `handle_at` or `take_handle`. The other way would be a kind of field
+  that holds only handles, where anything but a handle or zeros refuses the delivery.
 - **Who holds a handle while its message is unsent?** Here the sender does, until delivery succeeds.
   So dropping an unsent or refused message closes nothing, and the sender can try again. Only a
-  received message owns handles, and discarding it closes them.
+  received message owns handles, and discarding it closes them. So a slice can't be queued past the
+  discard of its original, unless you make the slice and then take its handles out of the original.
+  The other way would be for a message to own the handles that it moves, and to need discarding too.
 - **What is a field that the receiver doesn't know?** The spec names no format. Here the receiver
   lists the byte ranges where it expects handles, and a handle that isn't wholly inside one of them
   is closed.
 - **Can a program have several kernels?** The spec doesn't say. Here it can, and each draws a random
   id to tell its own handles from another's. So an importer has to grant `may use Random`, and a
   kernel can't be copied. The other way would be for the caller to pass in an id, and keep it unique.
+- **Should the package enforce `may_write`?** Here `resource` checks only the rights that its caller
+  names, so code that asks for `may_read` can still change the resource. The other way would be one
+  call to read it, and another to change it that always needs `may_write`.
+- **Should a refused `open` give the resource back?** Here it's dropped, so its cleanup runs, and the
+  caller can't try again with it.
 
 ## Rules that must always hold
 1. Either every handle is delivered, or both processes keep exactly what they had.
@@ -30,8 +42,9 @@
 - A handle that's closed as unknown, or taken out, leaves zeros, which are ordinary data from then on.
 - Numbers start at 1, and the one that was freed last is reused first. A `Handle` that was closed or
   moved is refused from then on, even if its number has been reused.
-- After a slice has moved a handle on, the original message still returns the stale `Handle`, and
-  discarding it skips that one.
+- After a handle in a message has been closed, or moved on by a slice, the message still returns the
+  stale `Handle`, and discarding it skips that one. Another slice that has it is refused on delivery,
+  unless `take_handle` has removed it first.
 - A process may send to itself, and can move a handle that way even when it's full.
-- If `open` is refused, the resource that it was given is dropped.
+- Dropping a kernel closes the resources that are still open.
 - A `Process` is never reused, so the kernel keeps a few dozen bytes for each one that has exited.

@@ -60,13 +60,18 @@ demo/main.stet goes on to a refused delivery and a forwarded slice. Build and ru
 
 - Every call that fails does so with a `Refusal`, which has a reason and, if it applies, an offset.
 - A handle's number is 4 bytes, little-endian, at any offset. 0 means no handle.
+- Get a message's handles by `handle_at` or `take_handle`. **Never give `find_handle` a number from
+  a message's bytes,** even from a field of the `Layout`. A sender can put plain data there, and so
+  choose any of the receiver's own handles.
 - Sending a handle needs `may_transfer`, and `:duplicate` also needs `may_duplicate`. `may_read`,
-  `may_write` and 28 `Rights.custom(n)` mean what you ask of `resource`.
+  `may_write` and 28 `Rights.custom(n)` mean what you ask of `resource`. It doesn't stop you from
+  changing a resource when you only asked for `may_read`.
 - A `Message` owns no handles: they're the sender's until it's delivered. So deliver a slice before
   you discard the message that it came from.
 - A `Process` or a `Handle` of another `Kernel` is refused, and `discard` or `consume` panics if it's
   given another kernel's `Received`. Two kernels that have made n handles between them could only be
   confused by a chance of about n in 2^62. A `Kernel` can't be copied, since the two would share an id.
+  If you provide your own `Random`, don't restart it from one seed for each kernel.
 
 ## Speed
 
@@ -97,7 +102,8 @@ reads the data between handles, and a slice copies its own bytes once. bench/mai
   gone. That leaves out what your own code does with what `resource` or `consume` lends it.
 - `open` adds one handle to the resource that it was given, and succeeds if there's room. `close`
   removes one. `exit` removes all of one process's, and `discard` those still in the message. None
-  of them touches another handle, and one that's refused changes nothing.
+  of them touches another handle, and one that's refused leaves the kernel as it was. A refused
+  `open` does drop the resource that it was given.
 - `resource` returns the handle's own resource, exactly when the process holds the handle and it has
   the rights asked for. `handles` and `find_handle` give just what the process holds.
 - Two kernels share no process or handle, as long as their serials don't meet. Each counts up from
@@ -108,9 +114,10 @@ reads the data between handles, and a slice copies its own bytes once. bench/mai
 - A `Layout` covers just the handles that are wholly inside one of its fields, and `anywhere` covers
   all of any message.
 - `take_handle` zeroes that handle's four bytes, and changes no other byte or handle.
-- `slice` and `append_slice` give exactly the bytes that were asked for. They list each handle that's
-  still among those and no other, in place, with its rights and the transfer that was asked for.
-  They're refused only if the range is outside the message or cuts a handle in two.
+- `slice` and `append_slice` give exactly the bytes that were asked for. They list each handle among
+  those that hasn't been taken out, and no other, in place, with its rights and the transfer that was
+  asked for. They're refused only if the range is outside the message or cuts a handle in two. They
+  don't know if a handle has since been closed or moved, which delivery then refuses.
 
 The proofs are checked with Int as the type of resource, and assume that memory doesn't run out.
 Apart from `deliver`, `close`, `exit` and `discard`, they say nothing about a call that panics.
@@ -125,7 +132,7 @@ stay open in their own kernel.
 
 ## What's only tested
 
-- Each kernel gets a different id, and the panic above happens.
+- Each kernel gets a different id, even in a test with generated inputs, and the panic above happens.
 - A resource's cleanup runs when it's closed, and not during a refused delivery.
 - `consume` discards the message, even if its closure fails.
 - Which reason and offset a `Refusal` has.
