@@ -1,11 +1,6 @@
 # Notes
 
 ## Open questions about the spec
-- **Should data be refused where the receiver expects a handle?** Here it arrives unchanged, and
-  `handle_at` says that it's no handle. But a receiver that reads those four bytes itself, and gives
-  the number to `find_handle`, gets one of its own handles, chosen by the sender. So rule 2 holds
-  only for receivers that use `handle_at` or `take_handle`. The other way would be a kind of field
-  that holds only handles, where anything but a handle or zeros refuses the delivery.
 - **Who holds a handle while its message is unsent?** Here the sender does, until delivery succeeds.
   So dropping an unsent or refused message closes nothing, and the sender can try again. Only a
   received message owns handles, and discarding it closes them. So a slice can't be queued past the
@@ -24,8 +19,11 @@
   caller can't try again with it.
 
 ## Rules that must always hold
-1. Either every handle is delivered, or both processes keep exactly what they had.
-2. Ordinary data is never read as a handle, in a whole message or in a slice of one.
+1. Either every handle is delivered, or both processes keep exactly what they had. A delivery that's
+   refused, for an entry or a slot, leaves the message as it was too, and closes no resource.
+2. Ordinary data is never read as a handle, in a whole message or in a slice of one. When a message
+   arrives, every slot that's wholly inside it reads as 0, or as the number of the handle that this
+   message brought there.
 3. A receiver never gains a right that the sender didn't hold and grant.
 4. A delivered handle names the resource that the sender meant, and no other byte changes.
 5. A handle in a field that the receiver doesn't know never reaches it.
@@ -36,6 +34,11 @@
 ## Other rules
 - Entries take effect in order, and have to be in order of offset without overlapping. A message may
   duplicate a handle and then move it, but can't name it after it has been moved.
+- Slots are checked after all of the entries. So a fault in any entry, or a full receiver, is the
+  reason for a refusal even if a lower slot is bad.
+- Slots that overlap at different offsets can only hold zeros, since a handle in one would overlap
+  the other.
+- An array's offset and count are each a `Size`, from 0 to 2^56.
 - Asking for a right that the sender's handle lacks refuses the delivery. It isn't silently dropped.
 - A handle in an unknown field is checked like any other, but takes no room in the receiver. If it
   was to be duplicated, the sender's own handle stays open.

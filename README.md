@@ -3,8 +3,8 @@
 A Stet package that passes messages containing resource handles between simulated processes.
 
 A message is bytes, with a side table that says where its handles lie. One pass over that table
-checks it, moves or duplicates each resource, and rewrites the numbers for the receiver. If any
-entry is refused, everything is undone.
+checks it, moves or duplicates each resource, and rewrites the numbers for the receiver. Then
+the receiver's slots are checked. If any entry or slot is refused, everything is undone.
 
 Add it to a project with `stet add PATH/TO/THIS/FOLDER local/handles`, and put `may use Random`
 below its entry in package.stet. Each kernel draws a random id, and nothing else is random.
@@ -22,7 +22,7 @@ fn main() {
   message.add_handle(kernel.open(client, "report.txt"), :duplicate, may_read)  // At offset 4.
   message.add_handle(kernel.open(client, "preview"), :move)  // At offset 8.
 
-  // The server only knows the field at offset 4, so the preview is closed.
+  // The server only knows the slot at offset 4, so the preview is closed.
   arrived = kernel.deliver(client, edit message, server, Layout.of([Field.at(4)]))
 
   // consume discards the message afterward, even if the closure fails. `lent` is the kernel.
@@ -52,7 +52,9 @@ demo/main.stet goes on to a refused delivery and a forwarded slice. Build and ru
 | `kernel.handles(process)`, `find_handle(process, number)`, `resource_count()` | Say what's open. |
 | `message.add_bytes(bytes)`, `add_handle(handle, transfer, rights)` | Build a message. Its `bytes` and `entries` can also be written directly. |
 | `kernel.deliver(sender, edit message, receiver, layout)` | Returns a `Received` and leaves the message empty, or fails and changes nothing. |
-| `Layout.of(fields)`, `anywhere` | The byte ranges in which the receiver expects handles. |
+| `Layout.of(fields)`, `anywhere` | Where the receiver expects handles. Fields may overlap, and come in any order. |
+| `Field.at(offset)`, `Field.array(offset, count)` | One slot, or 0 or more side by side. A slot is four bytes that hold only a handle. |
+| `Field { start, end }` | A plain range, in which data and handles may mix, as they may in `anywhere`. |
 | `received.bytes`, `handle_at(offset)`, `handle_offsets()` | Read a message. Only the side table says what's a handle. |
 | `received.take_handle(offset)` | Takes a handle out, so that it outlives the message. |
 | `received.slice(start, end, transfer)`, `append_slice(…, edit message)` | Put part of it in a message to forward. A slice can't cut a handle in two. |
@@ -60,9 +62,14 @@ demo/main.stet goes on to a refused delivery and a forwarded slice. Build and ru
 
 - Every call that fails does so with a `Refusal`, which has a reason and, if it applies, an offset.
 - A handle's number is 4 bytes, little-endian, at any offset. 0 means no handle.
-- Get a message's handles by `handle_at` or `take_handle`. **Never give `find_handle` a number from
-  a message's bytes,** even from a field of the `Layout`. A sender can put plain data there, and so
-  choose any of the receiver's own handles.
+- A slot has to hold a handle that the side table lists at exactly that offset, or else four zeros
+  that no listed handle overlaps. That goes for a slot inside a wider range too. Bytes past the
+  message's end count as zeros, so an older sender's message may be shorter. Anything else is refused
+  as `:bad_slot`, at the lowest such slot, unless there's another reason to refuse the message.
+- **Only a number in a slot can be trusted,** and given to `find_handle`. In a plain range or
+  `anywhere`, a sender can write plain data that names any of the receiver's own handles, so use
+  `handle_at` or `take_handle` there. Once you close a slot's handle or move it on, its number may be
+  reused like any other.
 - Sending a handle needs `may_transfer`, and `:duplicate` also needs `may_duplicate`. `may_read`,
   `may_write` and 28 `Rights.custom(n)` mean what you ask of `resource`. It doesn't stop you from
   changing a resource when you only asked for `may_read`.
@@ -77,15 +84,21 @@ demo/main.stet goes on to a refused delivery and a forwarded slice. Build and ru
 
 Building, delivering and discarding a message took about 45 ns with one handle, and 11 ns for each
 handle with 64 or 10,000. With a million it took 23 ns for each. Delivery never copies the bytes or
-reads the data between handles, and a slice copies its own bytes once. bench/main.stet times this.
+reads data outside the slots, and slots past the message's end take no time. A slice copies its own
+bytes once. bench/main.stet times this.
 
 ## What's proved
 
 **A delivery,** of any message, however its side table was written, even from a process to itself:
 - If it's refused, the message and the whole kernel are exactly as they were.
-- It's accepted exactly when both processes are running and each entry is sound. That means that the
-  bytes hold its handle's number, it starts after the entry before, the sender still holds the handle
-  and has the rights to send it so, and the receiver has room for it at that point.
+- It's accepted exactly when both processes are running, each entry is sound and no slot is bad. An
+  entry is sound if the bytes hold its handle's number, it starts after the entry before, the sender
+  still holds the handle and has the rights to send it so, and the receiver has room for it at that
+  point.
+- It's refused as `:bad_slot` exactly when nothing but slots is wrong, and then the offset is the
+  lowest bad slot's.
+- When it arrives, each slot that's wholly inside it reads as 0, or as the number of the handle that
+  it brought there. That's never the number of a handle that the receiver had before and still has.
 - Each handle in a field of the `Layout` arrives as a new handle, with just the rights that were
   granted. It names the sender's resource, and its number is in the bytes.
 - A handle in any other place leaves four zeros, and doesn't reach the receiver.
@@ -113,6 +126,8 @@ reads the data between handles, and a slice copies its own bytes once. bench/mai
 - `add_handle` records the handle, transfer and rights that it was given, at the right offset.
 - A `Layout` covers just the handles that are wholly inside one of its fields, and `anywhere` covers
   all of any message.
+- `Field.at` and `Field.array` have just the slots that were asked for, a `Layout` has just those of
+  its fields, and `anywhere` has none.
 - `take_handle` zeroes that handle's four bytes, and changes no other byte or handle.
 - `slice` and `append_slice` give exactly the bytes that were asked for. They list each handle among
   those that hasn't been taken out, and no other, in place, with its rights and the transfer that was
@@ -135,7 +150,7 @@ stay open in their own kernel.
 - Each kernel gets a different id, even in a test with generated inputs, and the panic above happens.
 - A resource's cleanup runs when it's closed, and not during a refused delivery.
 - `consume` discards the message, even if its closure fails.
-- Which reason and offset a `Refusal` has.
+- Which reason and offset a `Refusal` has, other than for a bad slot.
 - The 32 rights are all different.
 - A million handles take linear time.
 

@@ -211,7 +211,7 @@ pub fn Kernel.handles(self, process: Process) -> List<Handle> fails Refusal {
 }
 
 // Returns the handle that a process holds under a number, as a simulated system call would need.
-// Don't give it a number from a message's bytes, since only the message knows which are handles.
+// Of the numbers in a message's bytes, give it only one from a slot. The sender chose the others.
 pub fn Kernel.find_handle(self, process: Process, number: u32) -> Handle fails Refusal {
   claim if succeeds { result.number == number and @holds(process, result) }
   claim every handle: Handle {

@@ -2,7 +2,7 @@
 
 pub module
 
-import ./message { handle_size }
+import ./message { Message, handle_size }
 
 // The bytes from start up to end. In a plain range, data and handles may mix. Otherwise they're
 // slots, side by side, and a slot is four bytes that hold only a handle.
@@ -67,7 +67,12 @@ pub fn Layout.of(fields: [Field]) -> Layout {
     kept.push(field)
   }
 
-  Layout { fields: kept, arrays: sorted.filter(field => field.is_slots) }
+  arrays = sorted.filter(field => field.is_slots)
+
+  // Without these steps, the claim about slots needs the prover's longer search.
+  prove every array in arrays { fields.has(array) }
+  prove every field in fields { not field.is_slots or arrays.has(field) }
+  Layout { fields: kept, arrays }
 }
 
 // Whether a handle at offset is wholly inside a field. The cursor starts at 0 and only moves
@@ -87,6 +92,78 @@ internal fn Layout.knows(self, offset: Int, edit cursor: Size) -> Bool {
   false
 }
 
+// Returns the offset of the lowest slot that holds something other than a handle or zeros.
+internal fn Layout.find_bad_slot(self, message: Message) -> Int? {
+  proved require message.is_in_order()
+  claim never panics
+  claim terminates
+  claim if result is some(offset) { @is_lowest_bad_slot(message, offset) }
+  claim if result is none {
+    every offset: Int { not @is_bad_slot(message, offset) }
+  }
+
+  // Arrays that overlap only share slots if they're aligned alike, so each alignment gets a pass.
+  var lowest = message.bytes.size
+  for alignment in 0..handle_size {
+    invariant 0 <= lowest <= message.bytes.size
+    invariant lowest == message.bytes.size or @is_bad_slot(message, lowest)
+    invariant every offset: Int {
+      if offset < lowest and offset % 4 < alignment { not @is_bad_slot(message, offset) }
+    }
+
+    if @find_aligned_bad_slot(message, alignment, lowest) is some(offset) { lowest = offset }
+  }
+
+  if lowest < message.bytes.size { lowest } else { none }
+}
+
+// The same, among the slots with one alignment that start before limit. Each is checked once,
+// however many arrays it's in, and those from the limit on take no time.
+fn Layout.find_aligned_bad_slot(self, message: Message, alignment: Int, limit: Size) -> Int? {
+  proved require message.is_in_order() and limit <= message.bytes.size and 0 <= alignment < 4
+  claim never panics
+  claim terminates
+  claim if result is some(offset) { offset < limit and @is_bad_slot(message, offset) }
+  claim every offset: Int {
+    if offset < (result else limit) and offset % 4 == alignment {
+      not @is_bad_slot(message, offset)
+    }
+  }
+
+  var next = alignment, cursor: Size = 0
+  for index, array in @arrays {
+    invariant 0 <= next <= limit + 3 and next % 4 == alignment and message.has_passed(cursor, next)
+    invariant every offset: Int {
+      if offset < next and offset % 4 == alignment { not @is_bad_slot(message, offset) }
+    }
+
+    invariant every done in @arrays[..index] {
+      done.start % 4 != alignment or min(done.end, limit) <= next
+    }
+
+    if array.start >= limit { break }
+    if array.start % handle_size != alignment { continue }
+    next = max(next, array.start)
+    while next < min(array.end, limit) {
+      invariant array.start <= next <= limit + 3
+        and next % 4 == alignment
+        and message.has_passed(cursor, next)
+      invariant every offset: Int {
+        if offset < next and offset % 4 == alignment { not @is_bad_slot(message, offset) }
+      }
+
+      invariant every done in @arrays[..index] {
+        done.start % 4 != alignment or min(done.end, limit) <= next
+      }
+
+      if not message.check_slot(next, edit cursor) { return next }
+      next += handle_size
+    }
+  }
+
+  none
+}
+
 // Whether a handle at offset is wholly inside a field, said plainly for claims.
 pub spec fn Layout.covers(self, offset: Int) -> Bool {
   any field in @fields { field.covers(offset) }
@@ -101,6 +178,15 @@ pub spec fn Layout.has_slot(self, offset: Int) -> Bool {
 
 pub spec fn Field.has_slot(self, offset: Int) -> Bool {
   @is_slots and @covers(offset) and (offset - @start) % 4 == 0
+}
+
+pub spec fn Layout.is_bad_slot(self, message: Message, offset: Int) -> Bool {
+  @has_slot(offset) and not message.fits_slot(offset)
+}
+
+pub spec fn Layout.is_lowest_bad_slot(self, message: Message, offset: Int) -> Bool {
+  @is_bad_slot(message, offset)
+    and every lower: Int { lower >= offset or not @is_bad_slot(message, lower) }
 }
 
 // Whether the fields are in order of where they start.

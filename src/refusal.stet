@@ -12,6 +12,7 @@ pub table Reason     | description: Str {
   out_of_order       | "the handle starts before the previous one ends"
   not_a_handle       | "the bytes don't hold the handle's number"
   splits_handle      | "the slice would cut a handle in two"
+  bad_slot           | "the slot holds neither a handle nor zeros"
 }
 
 // If one place in a message is at fault, offset says which.

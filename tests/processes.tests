@@ -83,6 +83,12 @@ test "a delivery runs a cleanup only when it succeeds, and only for a last handl
   ) catch Refusal { reason: :table_full, .. } {}
   expect Files.close never called
 
+  misaligned = Layout.of([Field.at(6)])
+  kernel.discard(
+    kernel.deliver(ann, edit message, bo, misaligned)
+  ) catch Refusal { reason: :bad_slot, .. } {}
+  expect Files.close never called
+
   received = kernel.deliver(ann, edit message, bo, Layout.of([Field.at(8)]))
   expect Files.close.calls.map(call => call.args.id) == [0]
   kernel.discard(received)

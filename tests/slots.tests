@@ -1,37 +1,117 @@
 // A slot holds only a handle, so a receiver can trust the number that it reads there.
 
-import handles { Field, Kernel, Layout, Message, Process, anywhere }
-import ./helpers { refusal_of }
+import handles { Field, Kernel, Layout, Message, Process, Refusal, anywhere }
+import /src/kernel { snapshot }
+import ./helpers { held, message_of, refusal_of }
 
-// Returns a kernel, a client, and a server whose handle number 1 is a secret.
-fn start() -> (Kernel<Text>, Process, Process) {
+// A client, and a server whose handle number 1 is a secret.
+type Scene { kernel: Kernel<Text>, client: Process, server: Process }
+
+fn Scene.new(server_limit: u32 = 9) -> Scene {
   var kernel = Kernel<Text>.new()
-  (client, server) = (kernel.spawn(), kernel.spawn())
+  (client, server) = (kernel.spawn(), kernel.spawn(server_limit))
   expect kernel.open(server, "secret").number == 1
-  (kernel, client, server)
+  Scene { kernel, client, server }
 }
 
-test "plain data in a slot is refused" {
-  var (kernel, client, server) = start()
-  var message = Message { bytes: [1, 0, 0, 0] }
-  expect refusal_of(edit kernel, client, edit message, server, Layout.of([Field.at(0)]))?.offset
-    == 0
+// Returns why the server refuses a message, and checks that the refusal has changed nothing.
+fn Scene.refusal(edit self, take message: Message, fields: [Field]) -> Refusal? {
+  before = (snapshot(@kernel), message)
+  refusal = try refusal_of(edit @kernel, @client, edit message, @server, Layout.of(fields))
+  expect (snapshot(@kernel), message) == before
+  refusal
+}
+
+// Returns the bytes that the server gets, and the offsets of their handles.
+fn Scene.arrival(edit self, take message: Message, fields: [Field]) -> (List<u8>, List<Int>) {
+  arrived = @kernel.deliver(@client, edit message, @server, Layout.of(fields))
+  @kernel.consume(arrived, (edit _, edit received) => (received.bytes, received.handle_offsets()))
+}
+
+fn bad_slot(offset: Int) -> Refusal { Refusal { reason: :bad_slot, offset } }
+
+test "plain data in a slot is refused, and in a plain range it's no handle" {
+  var scene = Scene()
+  message = Message { bytes: [1, 0, 0, 0] }
+  expect scene.refusal(message, [Field.at(0)]) == bad_slot(0)
+  expect scene.arrival(message, [Field { start: 0, end: 4 }]) == ([1, 0, 0, 0], [])
 }
 
 test "a handle that starts inside a slot is refused" {
-  var (kernel, client, server) = start()
-  var message = Message { bytes: [1] }
-  message.add_handle(kernel.open(client, "pipe"), :move)
-  expect refusal_of(edit kernel, client, edit message, server, Layout.of([Field.at(0)]))?.offset
-    == 0
+  var scene = Scene(), message = Message { bytes: [each(1, 0)] }
+  message.add_handle(scene.kernel.open(scene.client, "pipe"), :move)
+  expect scene.refusal(message, [Field.at(0)]) == bad_slot(0)
+  expect held(scene.kernel, scene.client) == ["pipe"]
 }
 
 test "a proxy can't forward plain data into a slot" {
-  var (kernel, client, server) = start()
+  var Scene { kernel, client, server } = Scene()
   proxy = kernel.spawn()
   var message = Message { bytes: concat(["head", [1, 0, 0, 0]]) }
   kernel.consume(kernel.deliver(client, edit message, proxy, anywhere), (edit lent, edit whole) => {
     var slice = whole.slice(4, 8, :move)
-    expect refusal_of(edit lent, proxy, edit slice, server, Layout.of([Field.at(0)]))?.offset == 0
+    expect refusal_of(edit lent, proxy, edit slice, server, Layout.of([Field.at(0)])) == bad_slot(0)
   })
+}
+
+test "a handle that ends inside a slot is refused, though the slot's bytes are zeros" {
+  var scene = Scene()
+  message = message_of([(scene.kernel.open(scene.client, "pipe"), :move)])
+  offset = each(1, 2, 3)
+  expect scene.refusal(message, [Field.at(offset)]) == bad_slot(offset)
+  expect scene.refusal(message, [Field.at(offset), Field.at(0)]) == bad_slot(offset)
+}
+
+test "a message that's refused for one slot of an array can be mended and sent again" {
+  var scene = Scene(), message = Message {}
+  fields = [Field.array(4, 3)]
+  message.add_bytes("head")
+  message.add_handle(scene.kernel.open(scene.client, "A"), :move)
+  message.add_bytes([0, 0, 0, 1])
+  message.add_handle(scene.kernel.open(scene.client, "B"), :duplicate)
+  message.add_bytes("tail")
+  message.add_handle(scene.kernel.open(scene.client, "C"), :move)
+
+  expect scene.refusal(message, fields) == bad_slot(8)
+  expect held(scene.kernel, scene.client) == ["A", "B", "C"] and scene.kernel.resource_count() == 4
+
+  message.bytes[11] = 0
+  received = scene.kernel.deliver(scene.client, edit message, scene.server, Layout.of(fields))
+  expect received.bytes
+    == concat(["head", [2, 0, 0, 0], [0, 0, 0, 0], [3, 0, 0, 0], "tail", [0, 0, 0, 0]])
+  expect held(scene.kernel, scene.client) == ["B"] and scene.kernel.resource_count() == 3
+  scene.kernel.discard(received)
+}
+
+fn head_and(bytes: [u8]) -> Message { Message { bytes: concat(["head", bytes]) } }
+
+test "the bytes of a slot past the message's end count as zeros" {
+  var scene = Scene()
+  expect scene.refusal(head_and([]), [Field.at(4)]) is none
+  expect scene.refusal(head_and([0, 0]), [Field.at(4)]) is none
+  expect scene.refusal(head_and([7]), [Field.at(4)]) == bad_slot(4)
+  expect scene.refusal(head_and([0; 8]), [Field.array(4, each(1 << 40, 1 << 56))]) is none
+  expect scene.refusal(head_and([]), [Field.array(0, 0), Field.at(1 << 56)]) is none
+}
+
+test "a slot inside a wider range is still a slot" {
+  var scene = Scene()
+  fields = [Field.at(12), Field { start: 0, end: 16 }, Field.at(8)]
+  expect scene.refusal(Message { bytes: List.filled(16, u8(1)) }, fields) == bad_slot(8)
+
+  var message = Message { bytes: [9] }
+  message.add_handle(scene.kernel.open(scene.client, "pipe"), :move)
+  message.add_bytes([9, 9, 9, 0, 0, 0, 0, 0, 0, 0, 0])
+  expect scene.arrival(message, fields) == ([9, 2, 0, 0, 0, 9, 9, 9, 0, 0, 0, 0, 0, 0, 0, 0], [1])
+}
+
+test "a refusal of an entry comes before one of a lower slot" {
+  var scene = Scene(server_limit: 1), message = Message { bytes: [1, 0, 0, 0] }
+  fields = [Field.at(0), Field.at(4)]
+  pipe = scene.kernel.open(scene.client, "pipe")
+  message.add_handle(pipe, :move)
+  expect scene.refusal(message, fields) == Refusal { reason: :table_full, offset: 4 }
+
+  scene.kernel.close(scene.client, pipe)
+  expect scene.refusal(message, fields) == Refusal { reason: :bad_handle, offset: 4 }
 }
