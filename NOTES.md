@@ -1,6 +1,10 @@
 # Notes
 
 ## Open questions about the spec
+- **Does a handle that lies across two slots of one array take room in the receiver?** The message
+  is refused either way. Here an array is one field, so a full receiver refuses it as `:table_full`,
+  as it would with a plain range there. The other way would be for an array to act just like its
+  slots listed one by one, which gives `:bad_slot`.
 - **Who holds a handle while its message is unsent?** Here the sender does, until delivery succeeds.
   So dropping an unsent or refused message closes nothing, and the sender can try again. Only a
   received message owns handles, and discarding it closes them. So a slice can't be queued past the

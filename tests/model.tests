@@ -26,16 +26,30 @@ data Placed { offset: Int, handle: Handle }
 
 data Peer { process: Process, limit: u32 }
 
-// What a delivery should do: the holdings that are left, what arrives, or the offset that's
-// refused.
-type Verdict = accepted(List<Holding>, List<Due>) | refused(Int)
+// A layout as the package is given it, and as the model sees it, with each slot listed by itself.
+// An array is among the ranges too, since a handle anywhere in it takes room.
+data Wanted { fields: List<Field>, ranges: List<Field>, slots: List<Int> = [] }
+
+// What a delivery should do: the holdings that are left and what arrives, or the offset of the
+// entry or the slot that's refused.
+type Verdict = accepted(List<Holding>, List<Due>) | refused(Int) | bad_slot(Int)
+
+fn is_good_slot(message: Message, slot: Int) -> Bool {
+  if message.entries.any(entry => entry.offset == slot) { return true }
+  for at in slot..slot + 4 {
+    if message.bytes.get(at) is some(byte) and byte != 0 { return false }
+    if message.entries.any(entry => entry.offset <= at < entry.offset + 4) { return false }
+  }
+
+  true
+}
 
 fn judge(
   holdings: [Holding],
   sender: Process,
   message: Message,
   to: Peer,
-  fields: [Field],
+  wanted: Wanted,
 ) -> Verdict {
   var left = copy holdings, due = List<Due>()
   for index, Entry { offset, handle, transfer, rights } in message.entries {
@@ -51,13 +65,14 @@ fn judge(
     if transfer is :duplicate { needed.push(:duplicate) } else { left.remove(at) }
     if not needed.all(right => source.rights.has(right)) { return :refused(offset) }
 
-    if fields.any(field => field.start <= offset and offset + 4 <= field.end) {
+    if wanted.ranges.any(range => range.start <= offset and offset + 4 <= range.end) {
       due.push(Due { offset, resource: source.resource, rights: listed(rights) })
       if left.count(h => h.holder == to.process) + due.size > to.limit { return :refused(offset) }
     }
   }
 
-  :accepted(left, due)
+  lowest = wanted.slots.filter(slot => not is_good_slot(message, slot)).min()
+  if lowest is some(slot) { :bad_slot(slot) } else { :accepted(left, due) }
 }
 
 type World {
@@ -133,7 +148,7 @@ fn World.any_message(edit self, sender: Process) -> Message {
   message
 }
 
-fn World.any_fields(edit self) -> List<Field> {
+fn World.any_ranges(edit self) -> List<Field> {
   if @one_in(2) { return [Field { start: 0, end: 1000 }] }
   List.filled_by(@rng.below(4), _ => {
     start = @rng.below(20)
@@ -141,14 +156,39 @@ fn World.any_fields(edit self) -> List<Field> {
   })
 }
 
+// Half of the layouts have arrays of slots too, which often start where the message has a handle.
+fn World.any_layout(edit self, message: Message) -> Wanted {
+  ranges = @any_ranges()
+  var wanted = Wanted { fields: ranges, ranges }
+  if @one_in(2) { return wanted }
+  for _ in 0..=@rng.below(3) {
+    entry = if @one_in(3) { none } else { @rng.choice(message.entries) }
+    start = if entry is some(chosen) and chosen.offset >= 0 {
+      chosen.offset
+    } else {
+      @rng.below(32)
+    }
+
+    count = @rng.below(4)
+    wanted.fields.push(if count == 1 { Field.at(start) } else { Field.array(start, count) })
+    wanted.ranges.push(Field { start, end: start + 4 * count })
+    for index in 0..count { wanted.slots.push(start + 4 * index) }
+  }
+
+  @rng.shuffle(edit wanted.fields)
+  wanted
+}
+
 fn World.send(edit self, edit kernel: Kernel<Int>, sender: Process, take message: Message) {
   to = @any_peer()
-  fields = @any_fields()
-  verdict = judge(@holdings, sender, message, to, fields)
+  wanted = @any_layout(message)
+  verdict = judge(@holdings, sender, message, to, wanted)
   (kernel_before, sent) = (snapshot(kernel), copy message)
 
-  arrived = kernel.deliver(sender, edit message, to.process, Layout.of(fields)) catch refusal {
-    expect verdict is :refused(offset) and refusal.offset == offset
+  layout = Layout.of(wanted.fields)
+  arrived = kernel.deliver(sender, edit message, to.process, layout) catch refusal {
+    expect verdict is :refused(offset) | :bad_slot(offset) and refusal.offset == offset
+    expect (refusal.reason is :bad_slot) == (verdict is :bad_slot(_))
     expect snapshot(kernel) == kernel_before and message == sent
     @outcomes.add(refusal.reason.name)
     return
@@ -160,6 +200,7 @@ fn World.send(edit self, edit kernel: Kernel<Int>, sender: Process, take message
     @holdings = left
     var placed = @admit(received, sent, due)
     @compare(lent)
+    @look_up_slots(lent, received, wanted.slots)
     for _ in 0..@rng.below(3) { @use(edit lent, edit received, edit placed) }
     placed
   })
@@ -184,6 +225,16 @@ fn World.admit(edit self, received: Received, sent: Message, due: [Due]) -> List
   }
 
   placed
+}
+
+// The receiver trusts the numbers in its slots, and has to find just what the message brought.
+fn World.look_up_slots(edit self, kernel: Kernel<Int>, received: Received, slots: [Int]) {
+  for slot in slots {
+    number = received.bytes.le32(slot) else continue
+    @outcomes.add(if number == 0 { "empty slot" } else { "filled slot" })
+    if number == 0 { continue }
+    expect kernel.find_handle(received.receiver, number) == received.handle_at(slot)
+  }
 }
 
 // The receiver takes a handle out, or forwards a slice.
@@ -260,6 +311,6 @@ test "the package agrees with a plain model" (seed: Int) { _ = run(seed, 150) }
 test "a long run meets every way that a delivery or a slice can go" {
   expect run(1, 3000) == Set.of([
     "bad_handle", "missing_rights", "table_full", "out_of_bounds", "out_of_order", "not_a_handle",
-    "splits_handle", "unknown field",
+    "splits_handle", "bad_slot", "unknown field", "empty slot", "filled slot",
   ])
 }

@@ -115,3 +115,11 @@ test "a refusal of an entry comes before one of a lower slot" {
   scene.kernel.close(scene.client, pipe)
   expect scene.refusal(message, fields) == Refusal { reason: :bad_handle, offset: 4 }
 }
+
+test "a handle across two slots of one array takes room, as it does in a plain range" {
+  var scene = Scene(server_limit: 1), message = Message { bytes: [0, 0] }
+  message.add_handle(scene.kernel.open(scene.client, "pipe"), :move)
+  field = each(Field.array(0, 2), Field { start: 0, end: 8 })
+  expect scene.refusal(message, [field]) == Refusal { reason: :table_full, offset: 2 }
+  expect scene.refusal(message, [Field.at(0), Field.at(4)]) == bad_slot(0)
+}
