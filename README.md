@@ -83,9 +83,9 @@ demo/main.stet goes on to a refused delivery and a forwarded slice. Build and ru
 ## Speed
 
 Building, delivering and discarding a message took about 45 ns with one handle, and 11 ns for each
-handle with 64 or 10,000. With a million it took 23 ns for each. Delivery never copies the bytes or
-reads data outside the slots, and slots past the message's end take no time. A slice copies its own
-bytes once. bench/main.stet times this.
+handle with 64 or 10,000. With a million it took 23 ns for each. Checking a slot added about
+5 ns. Delivery never copies the bytes or reads data outside the slots, and slots past the message's
+end take no time. A slice copies its own bytes once. bench/main.stet times this.
 
 ## What's proved
 
@@ -152,6 +152,7 @@ stay open in their own kernel.
 - `consume` discards the message, even if its closure fails.
 - Which reason and offset a `Refusal` has, other than for a bad slot.
 - The 32 rights are all different.
-- A million handles take linear time.
+- A million handles take linear time, and so do a million arrays that overlap. Slots past a message's
+  end take none.
 
 Random programs also run on the package and on a plain model, and are compared after every step.

@@ -1,6 +1,6 @@
 // Times each kind of delivery, for messages of several sizes. Every time is for one handle.
 
-import handles { Handle, Kernel, Layout, Message, Process, Transfer, anywhere }
+import handles { Field, Handle, Kernel, Layout, Message, Process, Transfer, anywhere }
 
 const handles_per_case = 20_000_000
 
@@ -43,6 +43,16 @@ fn time_duplicates(count: Int) {
   })
 }
 
+// The same, with a slot for each handle.
+fn time_slots(count: Int) {
+  var setup = Setup(count, count)
+  layout = Layout.of(List.filled_by(count, index => Field.at(16 * index + 12)))
+  time_case("the same, into slots", count, () => {
+    var message = setup.build(:duplicate)
+    setup.kernel.discard(setup.kernel.deliver(setup.sender, edit message, setup.receiver, layout))
+  })
+}
+
 // The two processes forward one message back and forth.
 fn time_forwarding(count: Int) {
   var setup = Setup(count, count), message = setup.build(:move)
@@ -70,6 +80,7 @@ fn time_refusals(count: Int) {
 fn main() {
   for count in [1, 4, 64, 10_000, 1_000_000] {
     time_duplicates(count)
+    time_slots(count)
     time_forwarding(count)
     time_refusals(count)
   }
