@@ -32,7 +32,7 @@
 4. A delivered handle names the resource that the sender meant, and no other byte changes.
 5. A handle in a field that the receiver doesn't know never reaches it.
 6. Nothing leaks: a resource is closed when its last handle goes, and never before. That includes
-   the handles left in a message that's discarded.
+   the handles left in a message that's discarded, however it ends.
 7. A process, a handle or a received message of one kernel never acts on another.
 
 ## Other rules

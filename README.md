@@ -117,6 +117,7 @@ end take no time. A slice copies its own bytes once. bench/main.stet times this.
   removes one. `exit` removes all of one process's, and `discard` those still in the message. None
   of them touches another handle, and one that's refused leaves the kernel as it was. A refused
   `open` does drop the resource that it was given.
+- `consume` calls `discard`, whether its closure returns or fails.
 - `resource` returns the handle's own resource, exactly when the process holds the handle and it has
   the rights asked for. `handles` and `find_handle` give just what the process holds.
 - Two kernels share no process or handle, as long as their serials don't meet. Each counts up from
@@ -138,7 +139,7 @@ The proofs are checked with Int as the type of resource, and assume that memory 
 Apart from `deliver`, `close`, `exit` and `discard`, they say nothing about a call that panics.
 
 The compiler refuses a program that copies a `Kernel`, or could drop a `Received` without discarding
-it, other than by a panic.
+it, other than by a panic. Inside the package, it lets only `discard` call the helper that ends one.
 
 ## What's checked at run time
 
@@ -149,7 +150,8 @@ stay open in their own kernel.
 
 - Each kernel gets a different id, even in a test with generated inputs, and the panic above happens.
 - A resource's cleanup runs when it's closed, and not during a refused delivery.
-- `consume` discards the message, even if its closure fails.
+- The message that `consume` discards is the one that it was given, and its closure's failure reaches
+  the caller.
 - Which reason and offset a `Refusal` has, other than for a bad slot.
 - The 32 rights are all different.
 - A million handles take linear time, and so do a million arrays that overlap. Slots past a message's

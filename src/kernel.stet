@@ -129,6 +129,10 @@ pub fn Kernel.close(edit self, process: Process, handle: Handle) fails Refusal {
   @pool.release(id)
 }
 
+// A Received can't be dropped, and into_arrivals is the only way to end one. So this leaves no way
+// to end a message without closing its handles.
+claim never uses Received.into_arrivals except [Kernel.discard]
+
 // Ends a message, and closes the handles that are still in it. It panics if another kernel
 // delivered the message, since a refusal would leave those handles open for good.
 pub fn Kernel.discard(edit self, take received: Received) {
@@ -171,6 +175,7 @@ pub fn Kernel.consume<R: Owned, T, E>(
   use: fn(edit Kernel<R>, edit Received) -> T fails E,
 ) -> T fails E {
   require @processes.has_spawned(received.receiver), "the message belongs to another kernel"
+  claim Kernel.discard called
 
   outcome = use(edit self, edit received) catch failure {
     @discard(received)

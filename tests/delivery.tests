@@ -132,3 +132,19 @@ test "a message is discarded when the code that reads it fails" {
   expect kernel.consume(received, (edit _, edit _) => fail Unreadable {}) fails Unreadable {}
   expect kernel.resource_count() == 0
 }
+
+test "a reader that fails keeps the handle that it took, and the other 99 are closed" {
+  var kernel = Kernel<Text>.new(), message = Message {}
+  (client, server) = (kernel.spawn(), kernel.spawn())
+  for index in 0..100 {
+    message.add_handle(kernel.open(client, "file {index}"), :move)
+  }
+
+  arrived = kernel.deliver(client, edit message, server, anywhere)
+  expect kernel.consume(arrived, (edit _, edit received) => {
+    _ = received.take_handle(0)
+    fail Unreadable {}
+  }) fails Unreadable {}
+
+  expect held(kernel, server) == ["file 0"] and kernel.resource_count() == 1
+}
