@@ -121,7 +121,8 @@ end take no time. A slice copies its own bytes once. bench/main.stet times this.
 - `resource` returns the handle's own resource, exactly when the process holds the handle and it has
   the rights asked for. `handles` and `find_handle` give just what the process holds.
 - Two kernels share no process or handle, as long as their serials don't meet. Each counts up from
-  its id, by one for each handle.
+  its id, by one for each handle. The id is 1 more than a number that `random_id` drew from 2^62
+  values.
 
 **Messages and layouts:**
 - `add_handle` records the handle, transfer and rights that it was given, at the right offset.
@@ -148,7 +149,8 @@ stay open in their own kernel.
 
 ## What's only tested
 
-- Each kernel gets a different id, even in a test with generated inputs, and the panic above happens.
+- Each kernel gets a different id, among 2,000 kernels and in a test with generated inputs, and the
+  panic above happens.
 - A resource's cleanup runs when it's closed, and not during a refused delivery.
 - The message that `consume` discards is the one that it was given, and its closure's failure reaches
   the caller.

@@ -43,6 +43,11 @@ pub proof fn Kernel.is_open_while_named(self, id: u32) {
 pub fn Kernel.new() -> Kernel<R> uses Random {
   claim every process: Process { not result.is_running(process) }
 
+  // The chance that two kernels are confused depends on all 62 bits being drawn, and kept.
+  claim any random_id(limit) returned drawn {
+    limit == 1 << 62 and result.processes.kernel_id == 1 + drawn
+  }
+
   // Random.below won't do, since its answers repeat in a test that has parameters.
   Kernel { processes: Processes.new(1 + random_id(1 << 62)), pool: Pool.new() }
 }

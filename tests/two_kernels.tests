@@ -1,4 +1,4 @@
-import handles { Kernel, Refusal, anywhere, may_read }
+import handles { Handle, Kernel, Process, Refusal, anywhere, may_read }
 import sim
 import tasks
 import ./helpers { held, message_of, refusal_of }
@@ -36,6 +36,36 @@ test "kernels are told apart in a generated run too" (used: u8) {
   expect there.close(stranger, own) fails Refusal { reason: :bad_handle, .. }
   expect here.exit(stranger) fails Refusal { reason: :no_such_process, .. }
   expect held(here, ann) == ["own"] and held(there, stranger) == ["foreign"]
+}
+
+fn accepts_process(kernel: Kernel<Int>, process: Process) -> Bool {
+  _ = kernel.find_handle(process, 1) catch Refusal { reason: :no_such_process, .. } { return false }
+  true
+}
+
+fn accepts_handle(kernel: Kernel<Int>, process: Process, handle: Handle) -> Bool {
+  _ = kernel.resource(process, handle, may_read) catch Refusal { reason: :bad_handle, .. } {
+    return false
+  }
+
+  true
+}
+
+// With this many, ids that were drawn from only 2^16 values would meet some 30 times.
+test "each of 2,000 kernels refuses the process and the handle of every other" {
+  var kernels = List.filled_by(2000, _ => Kernel<Int>.new())
+  var owners = List<(Process, Handle)>()
+  for edit kernel in kernels {
+    process = kernel.spawn()
+    owners.push((process, kernel.open(process, 0)))
+  }
+
+  for here, kernel in kernels {
+    (own, own_handle) = owners[here]
+    expect accepts_process(kernel, own) and accepts_handle(kernel, own, own_handle)
+    expect owners.count(((process, _)) => accepts_process(kernel, process)) == 1
+    expect owners.count(((_, handle)) => accepts_handle(kernel, own, handle)) == 1
+  }
 }
 
 fn end_in_wrong_kernel(is_consumed: Bool) {
