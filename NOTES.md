@@ -5,22 +5,6 @@
   is refused either way. Here an array is one field, so a full receiver refuses it as `:table_full`,
   as it would with a plain range there. The other way would be for an array to act just like its
   slots listed one by one, which gives `:bad_slot`.
-- **Who holds a handle while its message is unsent?** Here the sender does, until delivery succeeds.
-  So dropping an unsent or refused message closes nothing, and the sender can try again. Only a
-  received message owns handles, and discarding it closes them. So a slice can't be queued past the
-  discard of its original, unless you make the slice and then take its handles out of the original.
-  The other way would be for a message to own the handles that it moves, and to need discarding too.
-- **What is a field that the receiver doesn't know?** The spec names no format. Here the receiver
-  lists the byte ranges where it expects handles, and a handle that isn't wholly inside one of them
-  is closed.
-- **Can a program have several kernels?** The spec doesn't say. Here it can, and each draws a random
-  id to tell its own handles from another's. So an importer has to grant `may use Random`, and a
-  kernel can't be copied. The other way would be for the caller to pass in an id, and keep it unique.
-- **Should the package enforce `may_write`?** Here `resource` checks only the rights that its caller
-  names, so code that asks for `may_read` can still change the resource. The other way would be one
-  call to read it, and another to change it that always needs `may_write`.
-- **Should a refused `open` give the resource back?** Here it's dropped, so its cleanup runs, and the
-  caller can't try again with it.
 
 ## Rules that must always hold
 1. Either every handle is delivered, or both processes keep exactly what they had. A delivery that's
@@ -36,6 +20,10 @@
 7. A process, a handle or a received message of one kernel never acts on another.
 
 ## Other rules
+- An unsent or refused message owns no handles, so dropping it closes nothing, and the sender can
+  try again. A slice can only be queued past the discard of its original if you make the slice and
+  then take its handles out of the original.
+- The fields that a receiver knows are those in its layout.
 - Entries take effect in order, and have to be in order of offset without overlapping. A message may
   duplicate a handle and then move it, but can't name it after it has been moved.
 - Slots are checked after all of the entries. So a fault in any entry, or a full receiver, is the
