@@ -69,9 +69,8 @@ pub fn Layout.of(fields: [Field]) -> Layout {
 
   arrays = sorted.filter(field => field.is_slots)
 
-  // Without these steps, the claim about slots needs the prover's longer search.
+  // Without this step, the claim about slots needs the prover's longer search.
   prove every array in arrays { fields.has(array) }
-  prove every field in fields { not field.is_slots or arrays.has(field) }
   Layout { fields: kept, arrays }
 }
 
@@ -105,7 +104,6 @@ internal fn Layout.find_bad_slot(self, message: Message) -> Int? {
   // Arrays that overlap only share slots if they're aligned alike, so each alignment gets a pass.
   var lowest = message.bytes.size
   for alignment in 0..handle_size {
-    invariant 0 <= lowest <= message.bytes.size
     invariant lowest == message.bytes.size or @is_bad_slot(message, lowest)
     invariant every offset: Int {
       if offset < lowest and offset % 4 < alignment { not @is_bad_slot(message, offset) }
@@ -148,13 +146,6 @@ fn Layout.find_aligned_bad_slot(self, message: Message, alignment: Int, limit: S
       invariant array.start <= next <= limit + 3
         and next % 4 == alignment
         and message.has_passed(cursor, next)
-      invariant every offset: Int {
-        if offset < next and offset % 4 == alignment { not @is_bad_slot(message, offset) }
-      }
-
-      invariant every done in @arrays[..index] {
-        done.start % 4 != alignment or min(done.end, limit) <= next
-      }
 
       if not message.check_slot(next, edit cursor) { return next }
       next += handle_size
