@@ -117,7 +117,8 @@ end take no time. A slice copies its own bytes once. bench/main.stet times this.
   removes one. `exit` removes all of one process's, and `discard` those still in the message. None
   of them touches another handle, and one that's refused leaves the kernel as it was. A refused
   `open` does drop the resource that it was given.
-- `consume` calls `discard`, whether its closure returns or fails.
+- `consume` calls `discard`, whether its closure returns or fails. That's proved for the closures
+  that this project gives it.
 - `resource` returns the handle's own resource, exactly when the process holds the handle and it has
   the rights asked for. `handles` and `find_handle` give just what the process holds.
 - Two kernels share no process or handle, as long as their serials don't meet. Each counts up from
