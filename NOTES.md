@@ -1,10 +1,7 @@
 # Notes
 
 ## Open questions about the spec
-- **Does a handle that lies across two slots of one array take room in the receiver?** The message
-  is refused either way. Here an array is one field, so a full receiver refuses it as `:table_full`,
-  as it would with a plain range there. The other way would be for an array to act just like its
-  slots listed one by one, which gives `:bad_slot`.
+None.
 
 ## Rules that must always hold
 1. Either every handle is delivered, or both processes keep exactly what they had. A delivery that's
@@ -15,9 +12,14 @@
 3. A receiver never gains a right that the sender didn't hold and grant.
 4. A delivered handle names the resource that the sender meant, and no other byte changes.
 5. A handle in a field that the receiver doesn't know never reaches it.
-6. Nothing leaks: a resource is closed when its last handle goes, and never before. That includes
-   the handles left in a message that's discarded, however it ends.
+6. Nothing leaks: a resource is open exactly while a process holds it, or it waits, however deeply,
+   at an end that a process holds. Once every process has exited, nothing is open. The handles left
+   in a message are closed when it's discarded, however it ends.
 7. A process, a handle or a received message of one kernel never acts on another.
+8. A channel's messages are received in the order sent, each once at most, with just the resources
+   and rights that were sent. Rules 2 to 5 hold for them as they do for a direct delivery.
+9. A refused call on a channel changes no process, queue or message, and closes nothing.
+10. An end never waits in its own queue, directly or inside other ends that wait there.
 
 ## Other rules
 - An unsent or refused message owns no handles, so dropping it closes nothing, and the sender can
@@ -30,6 +32,8 @@
   reason for a refusal even if a lower slot is bad.
 - Slots that overlap at different offsets can only hold zeros, since a handle in one would overlap
   the other.
+- An array is one field, so a handle that lies across two of its slots takes room. A full receiver
+  refuses it as `:table_full`, and any other as `:bad_slot`.
 - An array's offset and count are each a `Size`, from 0 to 2^56.
 - Asking for a right that the sender's handle lacks refuses the delivery. It isn't silently dropped.
 - A handle in an unknown field is checked like any other, but takes no room in the receiver. If it
@@ -41,5 +45,11 @@
   stale `Handle`, and discarding it skips that one. Another slice that has it is refused on delivery,
   unless `take_handle` has removed it first.
 - A process may send to itself, and can move a handle that way even when it's full.
-- Dropping a kernel closes the resources that are still open.
+- A call on a channel checks the process, the handle, its kind and its rights, in that order.
+- A send checks the whole side table before it looks for a loop, so a fault in a later entry is the
+  reason even if an earlier one would make a loop. Room and slots are checked only on receiving.
+- A handle that was granted without `may_transfer` can still wait and be received.
+- When an end closes, the resources that only its messages held are closed before the call returns,
+  in no promised order.
+- Dropping a kernel closes the resources that are still open, including those that wait.
 - A `Process` is never reused, so the kernel keeps a few dozen bytes for each one that has exited.
