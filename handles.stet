@@ -3,6 +3,7 @@
 
 pub module
 
+import ./src/channels
 import ./src/handle_table
 import ./src/kernel
 import ./src/layout
@@ -27,6 +28,9 @@ pub type Layout = layout.Layout
 pub type Field = layout.Field
 
 pub const anywhere: Layout = layout.anywhere
+
+pub type Capacity = channels.Capacity
+pub type Status = channels.Status
 
 pub type Refusal = refusal.Refusal
 pub type Reason = refusal.Reason

@@ -1,4 +1,4 @@
-// One process's handles. Every operation takes constant time, and can be undone exactly.
+// One process's handles. Every change takes constant time, and can be undone exactly.
 
 pub module
 
@@ -135,6 +135,19 @@ internal fn HandleTable.restore(edit self, handle: Handle, resource: u32) {
   spec next = @slots[@first_vacant].link
   proof earlier_slot_is_off_chain(@slots, next, @vacancies() - 1, @first_vacant, @vacancies())
   @first_vacant = replace(edit @slots[@first_vacant], slot).link
+}
+
+// Returns how many more handles would fit, but counts no further than wanted.
+internal fn HandleTable.room_up_to(self, wanted: Size) -> Size {
+  claim result == min(wanted, @limit - @size())
+
+  var room = @limit - @slots.size, index = @first_vacant
+  while room < wanted and index < @slots.size {
+    room += 1
+    index = @slots[index].link
+  }
+
+  min(room, wanted)
 }
 
 internal fn HandleTable.slot_count(self) -> Size { @slots.size }

@@ -4,9 +4,10 @@
 // types in their signatures are public too. Callers get the same names from handles.stet.
 pub module
 
-part delivery, delivery_steps
+part channel_calls, delivery, delivery_steps
 
 import clock { random_id }
+import ./channels { Capacity, Status }
 import ./handle_table { Handle, Serial }
 import ./layout { Layout }
 import ./message { Entry, Message, handle_size }
@@ -14,7 +15,7 @@ import ./pool { Pool }
 import ./processes { Process, Processes }
 import ./received { Arrival, Received, are_in_place }
 import ./refusal { Reason, Refusal }
-import ./rights { Rights, all_rights }
+import ./rights { Rights, all_rights, may_read }
 
 // R is the caller's type of resource. A resource is dropped when its last handle is closed, so a
 // real file is closed then, and a type's cleanup runs. A kernel can't be copied, since the copy
@@ -192,12 +193,13 @@ pub fn Kernel.consume<R: Owned, T, E>(
 }
 
 // Returns the resource itself, which can be changed in place, if the process holds the handle and
-// the handle has the rights that the caller's operation needs.
+// the handle has the rights that the caller's operation needs. A channel's end is refused.
 pub fn Kernel.resource(self, process: Process, handle: Handle, needs: Rights) -> edit R
     fails Refusal {
   id = @resource_id(process, handle)
+  edit resource = @pool.get(id) else fail Refusal { reason: :wrong_kind }
   if not handle.rights.includes(needs) { fail Refusal { reason: :missing_rights } }
-  @pool.get(id)
+  resource
 }
 
 // A function that lends a place can't have claims, so these are resource's.
@@ -232,7 +234,7 @@ pub fn Kernel.find_handle(self, process: Process, number: u32) -> Handle fails R
   @processes.find(process, number) else fail Refusal { reason: :bad_handle }
 }
 
-// Returns how many resources are open, in all processes together.
+// Returns how many resources are open, in all processes together. Each end counts as one.
 pub fn Kernel.resource_count(self) -> Int {
   claim result == @pool.open_count()
 

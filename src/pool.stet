@@ -1,100 +1,79 @@
-// The open resources, each with a count of the handles that name it.
+// The open resources, which are the caller's own and the ends of channels.
 
-// The counts are kept apart from the resources, since a delivery seldom touches anything else.
-internal type Pool<R: Owned> { resources: List<R?>, counts: List<Int>, vacant: List<u32> }
-  // A resource is open exactly while its count is above 0.
-  claim @counts.size == @resources.size
-    and every id, count in @counts { count >= 0 and (count > 0) == (@resources[id] is not none) }
-  // The vacant list has each closed resource's id, once.
-  claim every id in @vacant { @counts.get(id) == 0 }
-  claim every j in 0..@vacant.size {
-    every i in 0..j { @vacant[i] != @vacant[j] }
-  }
-  claim @vacant.size + @open_count() == @counts.size
+import ./channels { Capacity, Channels }
+import ./slab { Slab }
+
+// What an end holds is in the pool's channels, so that it takes no room in an ordinary resource.
+type Resource<R: Owned> = ordinary(R) | end
+
+internal type Pool<R: Owned> { slab: Slab<Resource<R>>, internal readonly channels: Channels }
 
 internal fn Pool.new() -> Pool<R> {
   claim every id: Int { result.count_of(id) == 0 }
 
-  Pool { resources: [], counts: [], vacant: [] }
+  Pool { slab: Slab.new(), channels: Channels.new() }
 }
 
 internal fn Pool.size(self) -> Int {
   claim result == @open_count()
 
-  @resources.size - @vacant.size
+  @slab.size()
 }
 
 // Returns the id that the next resource will get, or none if they're all in use.
-internal fn Pool.next_id(self) -> u32? {
-  claim if result is some(id) { @count_of(id) == 0 } else { @open_count() >= 1 << 32 }
-
-  @vacant.last() else u32.of(@resources.size)
-}
+internal fn Pool.next_id(self) -> u32? { @slab.next_id() }
 
 // Stores a resource under next_id(), with a count of 1.
-internal fn Pool.add(edit self, take resource: R) {
-  claim if (old self).next_id() is some(id) {
-    @differs(old self, id, 1) and identical(@stored(id), some(resource))
-  }
+internal fn Pool.add(edit self, take resource: R) { @slab.add(:ordinary(resource)) }
 
-  if @vacant.pop() is some(id) {
-    @resources[id] = resource
-    @counts[id] = 1
-  } else {
-    @resources.push(resource)
-    @counts.push(1)
-  }
+// Stores the two ends of a new channel, each with a count of 1, and returns their ids.
+internal fn Pool.add_channel(edit self, capacity: Capacity) -> (u32, u32) {
+  first = add_end(edit @slab)
+  second = add_end(edit @slab)
+  @channels.add(first, second, capacity)
+  (first, second)
 }
 
-internal fn Pool.get(self, id: u32) -> edit R {
-  @resources[id] else panic("a resource stays open while a handle names it")
+fn add_end<R: Owned>(edit slab: Slab<Resource<R>>) -> u32 {
+  id = slab.next_id() else panic("the caller has checked that two ids are free")
+  slab.add(:end)
+  id
+}
+
+// Returns none for an end.
+internal fn Pool.get(self, id: u32) -> edit R? {
+  if edit @slab.get(id) is :ordinary(resource) { resource } else { none }
 }
 
 internal fn Pool.retain(edit self, id: u32) {
   proved require @count_of(id) > 0
   claim @retains(old self, id)
 
-  @counts[id] += 1
+  @slab.retain(id)
 }
 
-// Counts one handle fewer, and drops the resource if that was its last.
+// Counts one handle fewer, and closes the resource if that was its last.
 internal fn Pool.release(edit self, id: u32) {
   proved require @count_of(id) > 0
-  claim @differs(old self, id, -1)
   claim if @count_of(id) > 0 { (old self).retains(self, id) }
 
-  @counts[id] -= 1
-  if @counts[id] == 0 {
-    @resources[id] = none
-    @vacant.push(id)
-  }
+  if @slab.release(id) and @channels.has(id) { @channels.remove(id) }
 }
 
 // The claims above are written in terms of these definitions, which are never compiled.
 
-internal spec fn Pool.count_of(self, id: Int) -> Int { @counts.get(id) else 0 }
+internal spec fn Pool.count_of(self, id: Int) -> Int { @slab.count_of(id) }
 
-// The resource itself, if it's open.
+// The resource itself, if it's open and isn't an end.
 internal spec fn Pool.stored(self, id: Int) -> R? {
-  if 0 <= id < @resources.size { @resources[id] } else { none }
+  if @slab.stored(id) is some(:ordinary(resource)) { resource } else { none }
 }
 
-internal spec fn Pool.open_count(self) -> Int { @resources.count(resource => resource is not none) }
-
-// Whether this pool counts so many more handles to one resource, and has the others as they were.
-internal spec fn Pool.differs(self, other: Pool<R>, id: Int, change: Int) -> Bool {
-  @count_of(id) == other.count_of(id) + change and every each: Int {
-    each == id
-      or (@count_of(each) == other.count_of(each) and identical(@stored(each), other.stored(each)))
-  }
-}
+internal spec fn Pool.open_count(self) -> Int { @slab.open_count() }
 
 // Whether this pool is the other in every detail, but for one more handle to an open resource.
 internal spec fn Pool.retains(self, other: Pool<R>, id: Int) -> Bool {
-  other.count_of(id) > 0
-    and @counts == other.counts.with_item_at(id, other.counts[id] + 1)
-    and identical(@resources, other.resources)
-    and @vacant == other.vacant
+  @slab.retains(other.slab, id) and identical(@channels, other.channels)
 }
 
 // Whether each resource that's open in both pools is the same in both.

@@ -106,6 +106,13 @@ internal fn Processes.handles(self, process: Process) -> List<Handle> {
 
 internal fn Processes.slot_count(self, process: Process) -> Size { @table_of(process).slot_count() }
 
+internal fn Processes.room_up_to(self, process: Process, wanted: Size) -> Size {
+  proved require @is_running(process)
+  claim result == min(wanted, @room(process))
+
+  @table_of(process).room_up_to(wanted)
+}
+
 // Returns none if the table is full.
 internal fn Processes.insert(edit self, process: Process, id: u32, rights: Rights) -> Handle? {
   proved require @is_running(process)

@@ -13,6 +13,7 @@ pub table Reason     | description: Str {
   not_a_handle       | "the bytes don't hold the handle's number"
   splits_handle      | "the slice would cut a handle in two"
   bad_slot           | "the slot holds neither a handle nor zeros"
+  wrong_kind         | "the handle names another kind of resource"
 }
 
 // If one place in a message is at fault, offset says which.
