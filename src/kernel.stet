@@ -7,7 +7,7 @@ pub module
 part channel_calls, delivery, delivery_steps
 
 import clock { random_id }
-import ./channels { Capacity, Status }
+import ./channels { Capacity, Status, Waiting }
 import ./handle_table { Handle, Serial }
 import ./layout { Layout }
 import ./message { Entry, Message, handle_size }
@@ -15,7 +15,7 @@ import ./pool { Pool }
 import ./processes { Process, Processes }
 import ./received { Arrival, Received, are_in_place }
 import ./refusal { Reason, Refusal }
-import ./rights { Rights, all_rights, may_read }
+import ./rights { Rights, all_rights, may_read, may_write }
 
 // R is the caller's type of resource. A resource is dropped when its last handle is closed, so a
 // real file is closed then, and a type's cleanup runs. A kernel can't be copied, since the copy

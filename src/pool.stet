@@ -1,6 +1,6 @@
 // The open resources, which are the caller's own and the ends of channels.
 
-import ./channels { Capacity, Channels }
+import ./channels { Capacity, Channels, Waiting }
 import ./slab { Slab }
 
 // What an end holds is in the pool's channels, so that it takes no room in an ordinary resource.
@@ -52,12 +52,31 @@ internal fn Pool.retain(edit self, id: u32) {
   @slab.retain(id)
 }
 
-// Counts one handle fewer, and closes the resource if that was its last.
+// Counts one handle fewer, and closes the resource if that was its last. If that's an end, the
+// handles that wait at it go the same way. They're listed, since ends can nest too deep to recurse.
 internal fn Pool.release(edit self, id: u32) {
   proved require @count_of(id) > 0
   claim if @count_of(id) > 0 { (old self).retains(self, id) }
 
-  if @slab.release(id) and @channels.has(id) { @channels.remove(id) }
+  if not (@slab.release(id) and @channels.has(id)) { return }
+  var orphans = List<u32>()
+  close_end(edit @channels, id, edit orphans)
+  while orphans.pop() is some(orphan) {
+    if @slab.release(orphan) and @channels.has(orphan) {
+      close_end(edit @channels, orphan, edit orphans)
+    }
+  }
+}
+
+// Removes an end and its messages, and adds the resources that their handles named to orphans.
+fn close_end(edit channels: Channels, end: u32, edit orphans: List<u32>) {
+  while channels.pop(end) is some(waiting) { orphans.extend(waiting.ids) }
+  channels.remove(end)
+}
+
+// Puts a message last in an end's queue. Its handles have to be counted already.
+internal fn Pool.enqueue(edit self, end: u32, take waiting: Waiting) {
+  @channels.push(end, waiting)
 }
 
 // The claims above are written in terms of these definitions, which are never compiled.

@@ -14,6 +14,9 @@ pub table Reason     | description: Str {
   splits_handle      | "the slice would cut a handle in two"
   bad_slot           | "the slot holds neither a handle nor zeros"
   wrong_kind         | "the handle names another kind of resource"
+  closed             | "the channel's other end is closed"
+  queue_full         | "the channel has reached its limit of messages"
+  loop               | "the end would wait in its own queue"
 }
 
 // If one place in a message is at fault, offset says which.

@@ -1,4 +1,5 @@
 import handles { Handle, Kernel, Layout, Message, Process, Refusal, Transfer, anywhere, no_rights }
+import /src/kernel { snapshot }
 
 // Returns the resources that a process holds, in order of their handles' numbers.
 pub fn held(kernel: Kernel<Text>, process: Process) -> List<Text> {
@@ -24,5 +25,23 @@ pub fn refusal_of(
 ) -> Refusal? {
   received = kernel.deliver(sender, edit message, receiver, layout) catch refusal { return refusal }
   kernel.discard(received)
+  none
+}
+
+// Returns why a send is refused, and checks that the refusal has changed nothing. If it isn't
+// refused, it checks that the message is left empty.
+pub fn try_send(
+  edit kernel: Kernel<Text>,
+  sender: Process,
+  end: Handle,
+  take message: Message,
+) -> Refusal? {
+  before = (snapshot(kernel), message)
+  kernel.send(sender, end, edit message) catch refusal {
+    expect (snapshot(kernel), message) == before
+    return refusal
+  }
+
+  expect message == Message {}
   none
 }
