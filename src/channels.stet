@@ -59,6 +59,11 @@ internal fn Channels.push(edit self, end: u32, take waiting: Waiting) {
   @ends[end].queue.push_back(waiting)
 }
 
+internal fn Channels.oldest(self, end: u32) -> read Waiting fails Refusal {
+  End { peer, queue, .. } = @ends[end]
+  queue.first() else fail Refusal { reason: if peer is none { :closed } else { :empty } }
+}
+
 // Removes the oldest message, whose handles become the caller's.
 internal fn Channels.pop(edit self, end: u32) -> Waiting? {
   waiting = try @ends[end].queue.pop_front()

@@ -79,6 +79,11 @@ internal fn Pool.enqueue(edit self, end: u32, take waiting: Waiting) {
   @channels.push(end, waiting)
 }
 
+// Removes an end's oldest message. The caller has to give out or release each of its handles.
+internal fn Pool.dequeue(edit self, end: u32) -> Waiting {
+  @channels.pop(end) else panic("the caller has checked that a message waits")
+}
+
 // The claims above are written in terms of these definitions, which are never compiled.
 
 internal spec fn Pool.count_of(self, id: Int) -> Int { @slab.count_of(id) }

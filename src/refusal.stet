@@ -17,6 +17,7 @@ pub table Reason     | description: Str {
   closed             | "the channel's other end is closed"
   queue_full         | "the channel has reached its limit of messages"
   loop               | "the end would wait in its own queue"
+  empty              | "no message is waiting"
 }
 
 // If one place in a message is at fault, offset says which.
