@@ -1,9 +1,12 @@
 // Runs random programs on the package and on a plain model, and compares them after every step.
 // The model checks a whole delivery on a copy of its state, so it has nothing to undo. Which number
 // a new handle gets is the package's choice, so the model learns that from the result.
+// It counts no handles, and finds what's open by searching from those that the processes hold.
 
 import handles { Entry, Field, Handle, Kernel, Layout, Message, Process, Received, Rights }
-import handles { Transfer, may_duplicate, may_read, may_transfer, may_write, no_rights }
+import handles {
+  Refusal, Status, Transfer, may_duplicate, may_read, may_transfer, may_write, no_rights,
+}
 import random
 import /src/kernel { snapshot }
 
@@ -26,6 +29,10 @@ data Placed { offset: Int, handle: Handle }
 
 data Peer { process: Process, limit: u32 }
 
+// A message that waits, and one end of a channel. The model keeps ends that have closed.
+data Letter { sent: Message, cargo: List<Due> }
+data End { peer: Int, capacity: Int, queue: List<Letter> = [] }
+
 // A layout as the package is given it, and as the model sees it, with each slot listed by itself.
 // An array is among the ranges too, since a handle anywhere in it takes room.
 data Wanted { fields: List<Field>, ranges: List<Field>, slots: List<Int> = [] }
@@ -42,6 +49,12 @@ fn is_good_slot(message: Message, slot: Int) -> Bool {
   }
 
   true
+}
+
+fn without_numbers(message: Message) -> List<u8> {
+  var bytes = copy message.bytes
+  for entry in message.entries { bytes.store_le32(entry.offset, 0) }
+  bytes
 }
 
 fn judge(
@@ -77,6 +90,8 @@ fn judge(
 
 type World {
   rng: random.Rng,
+  has_channels: Bool,
+  ends: Map<Int, End> = Map(),
   peers: List<Peer> = [],
   holdings: List<Holding> = [],
   ever_seen: List<Handle> = [],
@@ -116,14 +131,46 @@ fn World.lose(edit self, holder: Process, handle: Handle) {
   @holdings.retain(h => h.holder != holder or h.handle != handle)
 }
 
+// Returns these resources, and all that wait at them, however deeply.
+fn World.with_contents(self, resources: [Int]) -> Set<Int> {
+  var found = Set.of(resources), searched = 0
+  while searched < found.size {
+    if @ends.get(found.key_at(searched)) is some(end) {
+      for letter in end.queue { found.extend(letter.cargo.map(due => due.resource)) }
+    }
+
+    searched += 1
+  }
+
+  found
+}
+
+fn World.open_resources(self) -> Set<Int> { @with_contents(@holdings.map(h => h.resource)) }
+
 fn World.compare(self, kernel: Kernel<Int>) {
-  expect kernel.resource_count() == Set.of(@holdings.map(h => h.resource)).size
+  open = @open_resources()
+  expect kernel.resource_count() == open.size
   for Peer { process, .. } in @peers {
     own = @holdings.filter(h => h.holder == process).sorted_by(h => h.handle.number)
     expect kernel.handles(process) == own.map(h => h.handle)
     for holding in own {
-      expect kernel.resource(process, holding.handle, no_rights) == holding.resource
       expect listed(holding.handle.rights) == holding.rights
+      end = @ends.get(holding.resource) else {
+        expect kernel.resource(process, holding.handle, no_rights) == holding.resource
+        continue
+      }
+
+      expect kernel.resource(process, holding.handle, no_rights) fails Refusal {
+        reason: :wrong_kind,
+        ..,
+      }
+
+      if not holding.rights.has(:read) { continue }
+      expect kernel.status(process, holding.handle)
+        == Status { waiting_count: end.queue.size, is_peer_closed: not open.has(end.peer) }
+      if end.queue.first() is some(letter) {
+        expect kernel.peek(process, holding.handle) == without_numbers(letter.sent)
+      }
     }
   }
 }
@@ -180,6 +227,10 @@ fn World.any_layout(edit self, message: Message) -> Wanted {
 }
 
 fn World.send(edit self, edit kernel: Kernel<Int>, sender: Process, take message: Message) {
+  if @has_channels and not @one_in(3) and @any_end(sender) is some(via) {
+    return @post(edit kernel, via, message)
+  }
+
   to = @any_peer()
   wanted = @any_layout(message)
   verdict = judge(@holdings, sender, message, to, wanted)
@@ -194,24 +245,36 @@ fn World.send(edit self, edit kernel: Kernel<Int>, sender: Process, take message
     return
   }
 
+  :accepted(left, due) = verdict else panic("a delivery should have been refused")
+  @holdings = left
+  @read(edit kernel, arrived, sent, due, wanted.slots)
+}
+
+// The receiver uses a message that has arrived, and then discards it.
+fn World.read(
+  edit self,
+  edit kernel: Kernel<Int>,
+  take arrived: Received,
+  sent: Message,
+  due: [Due],
+  slots: [Int],
+) {
+  receiver = arrived.receiver
   kept = kernel.consume(arrived, (edit lent, edit received) => {
-    :accepted(left, due) = verdict else panic("a delivery should have been refused")
     if due.size < sent.entries.size { @outcomes.add("unknown field") }
-    @holdings = left
     var placed = @admit(received, sent, due)
     @compare(lent)
-    @look_up_slots(lent, received, wanted.slots)
+    @look_up_slots(lent, received, slots)
     for _ in 0..@rng.below(3) { @use(edit lent, edit received, edit placed) }
     placed
   })
 
-  for Placed { handle, .. } in kept { @lose(to.process, handle) }
+  for Placed { handle, .. } in kept { @lose(receiver, handle) }
 }
 
 // Checks the bytes and the handles that arrived, and adds those to the model.
 fn World.admit(edit self, received: Received, sent: Message, due: [Due]) -> List<Placed> {
-  var expected = copy sent.bytes, placed = List<Placed>()
-  for entry in sent.entries { expected.store_le32(entry.offset, 0) }
+  var expected = without_numbers(sent), placed = List<Placed>()
   for Due { offset, resource, rights } in due {
     handle = received.handle_at(offset) else panic("a handle didn't arrive")
     expected.store_le32(offset, handle.number)
@@ -270,9 +333,125 @@ fn World.use(
   @send(edit kernel, received.receiver, slice)
 }
 
+// Returns one of a process's handles, which is usually to an end.
+fn World.any_end(edit self, process: Process) -> Holding? {
+  is_any_kind = @one_in(16)
+  own = @holdings.filter(h => h.holder == process and (is_any_kind or @ends.has(h.resource)))
+  @rng.choice(own)
+}
+
+fn World.open_channel(edit self, edit kernel: Kernel<Int>, peer: Peer) {
+  (holder, capacity) = (peer.process, @rng.below(4))
+  if @holdings.count(h => h.holder == holder) + 2 > peer.limit {
+    expect kernel.open_channel(holder, capacity) fails Refusal { reason: :table_full, .. }
+    return
+  }
+
+  (first, second) = kernel.open_channel(holder, capacity)
+  id = @ever_seen.size
+  for (handle, resource, other) in [(first, id, id + 1), (second, id + 1, id)] {
+    @ends[resource] = End { peer: other, capacity }
+    @gain(Holding { holder, handle, resource, rights: Right.all.list() })
+  }
+}
+
+// Returns why a send is refused before its message is looked at, or a read before its layout is.
+fn World.end_refusal(self, via: Holding, right: Right) -> Refusal? {
+  end = @ends.get(via.resource) else return Refusal { reason: :wrong_kind }
+  if not via.rights.has(right) { return Refusal { reason: :missing_rights } }
+  if right is :read and not end.queue.is_empty() { return none }
+  if not @open_resources().has(end.peer) { return Refusal { reason: :closed } }
+  if right is :read { return Refusal { reason: :empty } }
+  if @ends[end.peer].queue.size == end.capacity { Refusal { reason: :queue_full } } else { none }
+}
+
+// A side table is judged as if it went to a receiver that has room for a handle anywhere.
+fn World.post(edit self, edit kernel: Kernel<Int>, via: Holding, take message: Message) {
+  everywhere = Wanted { fields: [], ranges: [Field { start: 0, end: message.bytes.size }] }
+  roomy = Peer { process: via.holder, limit: 0xffff_ffff }
+  verdict = judge(@holdings, via.holder, message, roomy, everywhere)
+  var expected = @end_refusal(via, :write)
+  if expected is none and verdict is :accepted(_, cargo) {
+    destination = @ends[via.resource].peer
+    if cargo.first_where(due => @with_contents([due.resource]).has(destination)) is some(due) {
+      expected = Refusal { reason: :loop, offset: due.offset }
+      if due.resource != destination { @outcomes.add("nested loop") }
+    }
+  }
+
+  (kernel_before, sent) = (snapshot(kernel), copy message)
+  kernel.send(via.holder, via.handle, edit message) catch refusal {
+    if expected is none {
+      expect verdict is :refused(offset) and refusal.offset == offset
+    } else {
+      expect refusal == expected
+    }
+
+    expect snapshot(kernel) == kernel_before and message == sent
+    @outcomes.add("send: {refusal.reason.name}")
+    return
+  }
+
+  :accepted(left, cargo) = verdict else panic("a side table should have been refused")
+  expect expected is none and message == Message {}
+  @holdings = left
+  destination = @ends[via.resource].peer
+  @ends[destination].queue.push(Letter { sent, cargo })
+}
+
+fn World.receive(edit self, edit kernel: Kernel<Int>, to: Peer, via: Holding) {
+  if @end_refusal(via, :read) is some(expected) {
+    expect kernel.skip(to.process, via.handle) fails Refusal(refusal) and refusal == expected
+    return @expect_refused(edit kernel, via, Layout.of([]), expected)
+  }
+
+  Letter { sent, cargo } = copy @ends[via.resource].queue[0]
+  if @one_in(8) {
+    kernel.skip(to.process, via.handle)
+    @ends[via.resource].queue.remove(0)
+    return
+  }
+
+  wanted = @any_layout(sent)
+  layout = Layout.of(wanted.fields)
+  due = cargo.filter(d => wanted.ranges.any(r => r.start <= d.offset and d.offset + 4 <= r.end))
+  if due.get(to.limit - @holdings.count(h => h.holder == to.process)) is some(extra) {
+    @expect_refused(edit kernel, via, layout, Refusal { reason: :table_full, offset: extra.offset })
+  } else if wanted.slots.filter(slot => not is_good_slot(sent, slot)).min() is some(offset) {
+    @expect_refused(edit kernel, via, layout, Refusal { reason: :bad_slot, offset })
+  } else {
+    @ends[via.resource].queue.remove(0)
+    if due.any(d => @ends.has(d.resource)) { @outcomes.add("end received") }
+    @read(edit kernel, kernel.receive(to.process, via.handle, layout), sent, due, wanted.slots)
+  }
+}
+
+fn World.expect_refused(
+  edit self,
+  edit kernel: Kernel<Int>,
+  via: Holding,
+  layout: Layout,
+  expected: Refusal,
+) {
+  before = snapshot(kernel)
+  received = kernel.receive(via.holder, via.handle, layout) catch refusal {
+    expect refusal == expected and snapshot(kernel) == before
+    @outcomes.add("receive: {refusal.reason.name}")
+    return
+  }
+
+  panic("{received.bytes} should have been refused")
+}
+
 fn World.step(edit self, edit kernel: Kernel<Int>) {
   index = @rng.below(@peers.size)
   Peer { process, limit } = @peers[index]
+  if @has_channels and @one_in(2) {
+    if @one_in(3) { return @open_channel(edit kernel, @peers[index]) }
+    via = @any_end(process) else return
+    return @receive(edit kernel, @peers[index], via)
+  }
+
   match @rng.below(24) {
     0 => {
       kernel.exit(process)
@@ -293,8 +472,8 @@ fn World.step(edit self, edit kernel: Kernel<Int>) {
 }
 
 // Returns the kinds of outcome that came up.
-fn run(seed: Int, steps: Int) -> Set<Text> {
-  var kernel = Kernel<Int>.new(), world = World { rng: random.new(seed) }
+fn run(seed: Int, steps: Int, has_channels: Bool = false) -> Set<Text> {
+  var kernel = Kernel<Int>.new(), world = World { rng: random.new(seed), has_channels }
   for _ in 0..3 { world.peers.push(world.new_peer(edit kernel)) }
   for _ in 0..steps {
     world.step(edit kernel)
@@ -313,4 +492,30 @@ test "a long run meets every way that a delivery or a slice can go" {
     "bad_handle", "missing_rights", "table_full", "out_of_bounds", "out_of_order", "not_a_handle",
     "splits_handle", "bad_slot", "unknown field", "empty slot", "filled slot",
   ])
+}
+
+test "it agrees when three processes share channels too" (seed: Int) {
+  _ = run(seed, 300, has_channels: true)
+}
+
+test "a long run meets every way that a send or a receive can go" {
+  expect run(1, 10_000, has_channels: true).has_all(Set.of([
+    "send: wrong_kind",
+    "send: missing_rights",
+    "send: closed",
+    "send: queue_full",
+    "send: bad_handle",
+    "send: out_of_bounds",
+    "send: out_of_order",
+    "send: not_a_handle",
+    "send: loop",
+    "nested loop",
+    "receive: wrong_kind",
+    "receive: missing_rights",
+    "receive: closed",
+    "receive: empty",
+    "receive: table_full",
+    "receive: bad_slot",
+    "end received",
+  ]))
 }
