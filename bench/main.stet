@@ -53,6 +53,17 @@ fn time_slots(count: Int) {
   })
 }
 
+// The same as time_duplicates, but the message waits in a channel.
+fn time_channel(count: Int) {
+  var setup = Setup(count, count)
+  (near, far) = setup.kernel.open_channel(setup.sender, 1)
+  time_case("the same, through a channel", count, () => {
+    var message = setup.build(:duplicate)
+    setup.kernel.send(setup.sender, near, edit message)
+    setup.kernel.discard(setup.kernel.receive(setup.sender, far, anywhere))
+  })
+}
+
 // The two processes forward one message back and forth.
 fn time_forwarding(count: Int) {
   var setup = Setup(count, count), message = setup.build(:move)
@@ -81,6 +92,7 @@ fn main() {
   for count in [1, 4, 64, 10_000, 1_000_000] {
     time_duplicates(count)
     time_slots(count)
+    time_channel(count)
     time_forwarding(count)
     time_refusals(count)
   }
