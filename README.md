@@ -4,7 +4,8 @@ A Stet package that passes messages containing resource handles between simulate
 
 A message is bytes, with a side table that says where its handles lie. One pass over that table
 checks it, moves or duplicates each resource, and rewrites the numbers for the receiver. Then
-the receiver's slots are checked. If any entry or slot is refused, everything is undone.
+the receiver's slots are checked. If any entry or slot is refused, everything is undone. A message
+can be delivered directly, or wait for its receiver in a channel.
 
 Add it to a project with `stet add PATH/TO/THIS/FOLDER local/handles`, and put `may use Random`
 below its entry in package.stet. Each kernel draws a random id, and nothing else is random.
@@ -42,6 +43,60 @@ handle 1 is report.txt
 demo/main.stet goes on to a refused delivery and a forwarded slice. Build and run it with
 `stet build demo/main.stet -o tmp/demo && tmp/demo`.
 
+## A request and its reply
+
+A channel has two ends, and what's sent on one waits at the other, oldest first. An end is a
+resource, so a request can carry the end that its reply should be sent on. This is demo/reply.stet.
+
+```stet
+import local/handles { Field, Handle, Kernel, Layout, Message, Process }
+import local/handles { anywhere, may_read, may_write }
+
+// A request is a slot for the end to reply on, and then a name. The reply is a slot for that file.
+fn serve(edit kernel: Kernel<Text>, server: Process, requests: Handle) {
+  arrived = kernel.receive(server, requests, Layout.of([Field.at(0)]))
+  kernel.consume(arrived, (edit lent, edit request) => {
+    reply_to = request.handle_at(0) else return
+    var reply = Message {}
+    reply.add_handle(lent.open(server, request.bytes[4..].utf8_lossy()), :move, may_read)
+    lent.send(server, reply_to, edit reply)
+  })
+}
+
+fn main() {
+  var kernel = Kernel<Text>.new()
+  (client, server) = (kernel.spawn(), kernel.spawn())
+
+  // The server makes a channel, and gives the client one end by a direct delivery.
+  (requests, far_end) = kernel.open_channel(server, capacity: 16)
+  var greeting = Message {}
+  greeting.add_handle(far_end, :move)
+  greeted = kernel.deliver(server, edit greeting, client, anywhere)
+  service = kernel.consume(greeted, (edit _, edit received) => received.take_handle(0)) else return
+
+  // The client makes a channel for the reply, and sends one end with its request.
+  (replies, reply_to) = kernel.open_channel(client, capacity: 1)
+  var request = Message {}
+  request.add_handle(reply_to, :move, may_write)
+  request.add_bytes("report.txt")
+  kernel.send(client, service, edit request)
+  Console.print("{kernel.status(server, requests).waiting_count} request is waiting")
+
+  // The reply outlives the server that sent it.
+  serve(edit kernel, server, requests)
+  kernel.exit(server)
+  arrived = kernel.receive(client, replies, Layout.of([Field.at(0)]))
+  kernel.consume(arrived, (edit lent, edit reply) => {
+    file = reply.handle_at(0) else return
+    Console.print("the reply brings {lent.resource(client, file, may_read)}")
+  })
+}
+```
+```text
+1 request is waiting
+the reply brings report.txt
+```
+
 ## The calls
 
 | Call | What it does |
@@ -59,6 +114,12 @@ demo/main.stet goes on to a refused delivery and a forwarded slice. Build and ru
 | `received.take_handle(offset)` | Takes a handle out, so that it outlives the message. |
 | `received.slice(start, end, transfer)`, `append_slice(…, edit message)` | Put part of it in a message to forward. A slice can't cut a handle in two. |
 | `kernel.discard(received)`, `consume(received, closure)` | End it, and close the handles that are left in it. |
+| `kernel.open_channel(process, capacity)` | Returns a handle with all rights to each end. Up to `capacity` messages can wait each way. |
+| `kernel.send(sender, end, edit message)` | Needs `may_write`. Leaves the message empty, and moved handles leave the sender at once. |
+| `kernel.receive(receiver, end, layout)` | Needs `may_read`, as the next three do. Returns the oldest message as `deliver` would. If it's refused, the message stays first. |
+| `kernel.status(process, end)` | Returns a `Status`, with `waiting_count` and `is_peer_closed`. |
+| `kernel.peek(process, end)` | Lends the oldest message's bytes, with zeros where its handles lie, so that you can choose a layout. |
+| `kernel.skip(process, end)` | Throws the oldest message away and closes its handles, so that a bad one can't block the queue. |
 
 - Every call that fails does so with a `Refusal`, which has a reason and, if it applies, an offset.
 - A handle's number is 4 bytes, little-endian, at any offset. 0 means no handle.
@@ -73,8 +134,17 @@ demo/main.stet goes on to a refused delivery and a forwarded slice. Build and ru
 - Sending a handle needs `may_transfer`, and `:duplicate` also needs `may_duplicate`. `may_read`,
   `may_write` and 28 `Rights.custom(n)` mean what you ask of `resource`. It doesn't stop you from
   changing a resource when you only asked for `may_read`.
-- A `Message` owns no handles: they're the sender's until it's delivered. So deliver a slice before
-  you discard the message that it came from.
+- A `Message` owns no handles: they're the sender's until it's delivered or sent. So deliver or send
+  a slice before you discard the message that it came from. A message that waits owns what it carries.
+- `resource` refuses an end as `:wrong_kind`, and the calls on channels refuse any other resource so,
+  before they check rights. Each end counts as one resource.
+- `send` is refused, in this order: as `:closed` if the other end is, as `:queue_full`, for a fault in
+  the side table, or as `:loop`. A loop is an end that would wait in its own queue, directly or inside
+  other ends, and the offset is the first such handle's. A message may carry the end that it's sent on.
+- With nothing waiting, `receive`, `peek` and `skip` are refused as `:empty`, or as `:closed` if the
+  other end is. No call blocks.
+- An end closes with its last handle, and the messages that wait at it are thrown away, however
+  deeply ends are nested. What was sent on it can still be received.
 - A `Process` or a `Handle` of another `Kernel` is refused, and `discard` or `consume` panics if it's
   given another kernel's `Received`. Two kernels that have made n handles between them could only be
   confused by a chance of about n in 2^62. A `Kernel` can't be copied, since the two would share an id.
@@ -86,6 +156,12 @@ Building, delivering and discarding a message took about 45 ns with one handle, 
 handle with 64 or 10,000. With a million it took 23 ns for each. Checking a slot added about
 5 ns. Delivery never copies the bytes or reads data outside the slots, and slots past the message's
 end take no time. A slice copies its own bytes once. bench/main.stet times this.
+
+A message that goes through a channel took about twice as long as one that's delivered directly.
+Sending, receiving and peeking don't copy the bytes, or read any other message in the queue, and
+capacity takes no memory until it's used. A message that carries an end is searched for a loop, both
+outward from where it would wait and inward from what it carries. That takes as long as the smaller
+of the two searches, so it's only slow if both sides have very many ends nested in or around them.
 
 ## What's proved
 
