@@ -143,6 +143,8 @@ internal fn HandleTable.room_up_to(self, wanted: Size) -> Size {
 
   var room = @limit - @slots.size, index = @first_vacant
   while room < wanted and index < @slots.size {
+    invariant reaches_end(@slots, index, @limit - @size() - room)
+
     room += 1
     index = @slots[index].link
   }

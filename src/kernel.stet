@@ -15,13 +15,14 @@ import ./pool { Pool }
 import ./processes { Process, Processes }
 import ./received { Arrival, Received, are_in_place }
 import ./refusal { Reason, Refusal }
+import ./slab { Slab }
 import ./rights { Rights, all_rights, may_read, may_write }
 
 // R is the caller's type of resource. A resource is dropped when its last handle is closed, so a
 // real file is closed then, and a type's cleanup runs. A kernel can't be copied, since the copy
 // would share its id and go on to make the same handles for other resources.
 pub unique type Kernel<R: Owned> { processes: Processes, pool: Pool<R> }
-  // A resource's count is the number of handles that name it.
+  // Apart from those that wait at ends, a resource's count is the number of handles that name it.
   claim every id: Int { @pool.count_of(id) == @processes.count_of(id) }
   // What the caller does with a resource or a kernel that it's lent is up to the caller.
   claim every pub method except [resource, consume] { @follows(old self) }
@@ -29,14 +30,17 @@ pub unique type Kernel<R: Owned> { processes: Processes, pool: Pool<R> }
   claim every pub method except [spawn, exit, resource, consume] {
     every each: Process { @is_running(each) == (old self).is_running(each) }
   }
-
-// A resource is open exactly as long as some process holds a handle to it.
-pub proof fn Kernel.is_open_while_named(self, id: u32) {
-  claim (@stored(id) is not none) == any process: Process {
-    any handle: Handle { @target(process, handle) == id }
+  // No other call adds, removes or alters a message at an end that stays open.
+  claim every pub method except [send, receive, skip, resource, consume] {
+    every id: u32 { not @is_end(id) or @queue(id) == (old self).queue(id) }
   }
 
+// A resource is open exactly as long as a process holds a handle to it, or one waits at an end.
+pub proof fn Kernel.is_open_while_named(self, id: u32) {
+  claim @is_open(id) == (@is_held(id) or any end: u32 { @waits_at(id, end) })
+
   @processes.counts_its_handles(id)
+  @pool.channels.counts_its_handles(id)
 }
 
 // Each kernel draws an id, by which it refuses another kernel's processes and handles. The id is at
@@ -89,7 +93,7 @@ pub fn Kernel.exit(edit self, process: Process) fails Refusal {
 
   handles = @handles(process)
   for index, handle in handles {
-    invariant @follows(old self)
+    invariant @follows(old self) and @pool.remains_of(old @pool)
     invariant every each: Handle { @holds(process, each) == handles[index..].has(each) }
 
     @close(process, handle)
@@ -110,7 +114,7 @@ pub fn Kernel.open(
   claim if succeeds {
     result.rights == rights
       and @target(process, result) is some(id)
-      and (old self).stored(id) is none
+      and not (old self).is_open(id)
       and identical(@stored(id), some(resource))
       and @processes.adds(old @processes, process, result, id)
   }
@@ -158,6 +162,7 @@ pub fn Kernel.discard(edit self, take received: Received) {
   // A process that has exited has closed them already.
   if not @processes.is_running(receiver) { return }
   for index, arrival in arrivals {
+    invariant @pool.remains_of(old @pool)
     invariant every holder: Process {
       every handle: Handle {
         is_closed = holder == receiver
@@ -204,7 +209,9 @@ pub fn Kernel.resource(self, process: Process, handle: Handle, needs: Rights) ->
 
 // A function that lends a place can't have claims, so these are resource's.
 pub proof fn Kernel.lends_the_target(self, process: Process, handle: Handle, needs: Rights) {
-  claim if @target(process, handle) is some(id) and handle.rights.includes(needs) {
+  claim if @target(process, handle) is some(id)
+      and not @is_end(id)
+      and handle.rights.includes(needs) {
     identical(@stored(id), some(@resource(process, handle, needs)))
   } else {
     @resource(process, handle, needs) fails Refusal
@@ -263,8 +270,26 @@ pub spec fn Kernel.holds(self, process: Process, handle: Handle) -> Bool {
   @target(process, handle) is not none
 }
 
-// The resource with this id, if it's open.
+// Whether some process holds a handle to this resource.
+pub spec fn Kernel.is_held(self, id: u32) -> Bool {
+  any process: Process {
+    any handle: Handle { @target(process, handle) == id }
+  }
+}
+
+pub spec fn Kernel.is_open(self, id: u32) -> Bool { @pool.is_open(id) }
+
+// The resource with this id, if it's open and isn't an end.
 pub spec fn Kernel.stored(self, id: u32) -> R? { @pool.stored(id) }
+
+// Whether this is an end of a channel, and is open.
+pub spec fn Kernel.is_end(self, id: u32) -> Bool { @pool.channels.has(id) }
+
+// The messages that wait at an end, oldest first.
+spec fn Kernel.queue(self, end: u32) -> [Waiting] { @pool.channels.queue(end) }
+
+// Whether a message that waits at this end has a handle to the resource.
+pub spec fn Kernel.waits_at(self, id: u32, end: u32) -> Bool { @pool.channels.waits_at(id, end) }
 
 // Whether this kernel could come after the other. No resource that's still open has been changed.
 // Each handle either names what it did before, or is new, so one that has gone never comes back.

@@ -96,3 +96,10 @@ internal spec fn Slab.retains(self, other: Slab<R>, id: Int) -> Bool {
     and identical(@resources, other.resources)
     and @vacant == other.vacant
 }
+
+// Whether each resource that's open was open before, and is the same.
+internal spec fn Slab.remains_of(self, before: Slab<R>) -> Bool {
+  every id: Int {
+    @stored(id) is none or identical(@stored(id), before.stored(id))
+  }
+}
