@@ -4,7 +4,7 @@
 // types in their signatures are public too. Callers get the same names from handles.stet.
 pub module
 
-part channel_calls, delivery, delivery_steps
+part channel_calls, channel_rules, delivery, delivery_steps
 
 import clock { random_id }
 import ./channels { Capacity, Status, Waiting }
@@ -33,6 +33,10 @@ pub unique type Kernel<R: Owned> { processes: Processes, pool: Pool<R> }
   // No other call adds, removes or alters a message at an end that stays open.
   claim every pub method except [send, receive, skip, resource, consume] {
     every id: u32 { not @is_end(id) or @queue(id) == (old self).queue(id) }
+  }
+  // An end keeps its capacity, and keeps its peer until that closes.
+  claim every pub method except [resource, consume] {
+    @pool.channels.keeps_ends(old @pool.channels)
   }
 
 // A resource is open exactly as long as a process holds a handle to it, or one waits at an end.

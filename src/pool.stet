@@ -88,6 +88,9 @@ internal fn Pool.release(edit self, id: u32) {
   claim terminates
   claim @differs(old self, id, -1) and @remains_of(old self)
   claim if @count_of(id) > 0 { (old self).retains(self, id) }
+  claim every before: Pool<R> {
+    if (old self).retains(before, id) { identical(self, before) }
+  }
 
   proof @channels.counts_its_handles(id)
   if not (@slab.release(id) and @channels.has(id)) { return }
@@ -179,7 +182,7 @@ internal spec fn Pool.differs(self, other: Pool<R>, id: Int, change: Int) -> Boo
 
 // Whether this pool is the other in every detail, but for one more handle to an open resource.
 internal spec fn Pool.retains(self, other: Pool<R>, id: Int) -> Bool {
-  @slab.retains(other.slab, id) and identical(@channels, other.channels)
+  other.count_of(id) > 0 and @slab.retains(other.slab, id) and identical(@channels, other.channels)
 }
 
 // Whether each resource that's open in both pools is the same in both.
@@ -201,4 +204,12 @@ spec fn counts_cover<R: Owned>(slab: Slab<Resource<R>>, channels: Channels) -> B
 
 spec fn kinds_agree<R: Owned>(slab: Slab<Resource<R>>, channels: Channels) -> Bool {
   every id: u32 { channels.has(id) == (slab.stored(id) is some(:end)) }
+}
+
+// An end stays open while a handle to it is counted.
+internal proof fn Pool.keeps_open(self, before: Pool<R>, end: u32) {
+  require @remains_of(before), before.channels.has(end), @count_of(end) > 0
+  claim @channels.has(end)
+
+  @channels.counts_its_handles(end)
 }
