@@ -125,30 +125,33 @@ the reply brings report.txt
 - A handle's number is 4 bytes, little-endian, at any offset. 0 means no handle.
 - A slot has to hold a handle that the side table lists at exactly that offset, or else four zeros
   that no listed handle overlaps. That goes for a slot inside a wider range too. Bytes past the
-  message's end count as zeros, so an older sender's message may be shorter. Anything else is refused
-  as `:bad_slot`, at the lowest such slot, unless there's another reason to refuse the message.
+  message's end count as zeros, so an older sender's message may be shorter. Anything else is
+  refused as `:bad_slot`, at the lowest such slot, unless there's another reason to refuse the
+  message.
 - **Only a number in a slot can be trusted,** and given to `find_handle`. In a plain range or
   `anywhere`, a sender can write plain data that names any of the receiver's own handles, so use
-  `handle_at` or `take_handle` there. Once you close a slot's handle or move it on, its number may be
-  reused like any other.
+  `handle_at` or `take_handle` there. Once you close a slot's handle or move it on, its number may
+  be reused like any other.
 - Sending a handle needs `may_transfer`, and `:duplicate` also needs `may_duplicate`. `may_read`,
   `may_write` and 28 `Rights.custom(n)` mean what you ask of `resource`. It doesn't stop you from
   changing a resource when you only asked for `may_read`.
 - A `Message` owns no handles: they're the sender's until it's delivered or sent. So deliver or send
-  a slice before you discard the message that it came from. A message that waits owns what it carries.
-- `resource` refuses an end as `:wrong_kind`, and the calls on channels refuse any other resource so,
-  before they check rights. Each end counts as one resource.
-- `send` is refused, in this order: as `:closed` if the other end is, as `:queue_full`, for a fault in
-  the side table, or as `:loop`. A loop is an end that would wait in its own queue, directly or inside
-  other ends, and the offset is the first such handle's. A message may carry the end that it's sent on.
+  a slice before you discard the message that it came from. A message that waits owns what it
+  carries.
+- `resource` refuses an end as `:wrong_kind`, and the calls on channels refuse any other resource
+  so, before they check rights. Each end counts as one resource.
+- `send` is refused, in this order: as `:closed` if the other end is, as `:queue_full`, for a fault
+  in the side table, or as `:loop`. A loop is an end that would wait in its own queue, directly or
+  inside other ends, and the offset is the first such handle's. A message may carry the end that
+  it's sent on.
 - With nothing waiting, `receive`, `peek` and `skip` are refused as `:empty`, or as `:closed` if the
   other end is. No call blocks.
 - An end closes with its last handle, and the messages that wait at it are thrown away, however
   deeply ends are nested. What was sent on it can still be received.
-- A `Process` or a `Handle` of another `Kernel` is refused, and `discard` or `consume` panics if it's
-  given another kernel's `Received`. Two kernels that have made n handles between them could only be
-  confused by a chance of about n in 2^62. A `Kernel` can't be copied, since the two would share an id.
-  If you provide your own `Random`, don't restart it from one seed for each kernel.
+- A `Process` or a `Handle` of another `Kernel` is refused, and `discard` or `consume` panics if
+  it's given another kernel's `Received`. Two kernels that have made n handles between them could
+  only be confused by a chance of about n in 2^62. A `Kernel` can't be copied, since the two would
+  share an id. If you provide your own `Random`, don't restart it from one seed for each kernel.
 
 ## Speed
 
@@ -178,25 +181,51 @@ of the two searches, so it's only slow if both sides have very many ends nested 
 - Each handle in a field of the `Layout` arrives as a new handle, with just the rights that were
   granted. It names the sender's resource, and its number is in the bytes.
 - A handle in any other place leaves four zeros, and doesn't reach the receiver.
-- The received message gives out no other handle, keeps its size, and has every other byte unchanged.
-- The sender loses the handles that it moved, and the receiver gains those in the message. No process
-  gains or loses any other, and nobody gains a right that the sender lacked.
+- The received message gives out no other handle, keeps its size, and has every other byte
+  unchanged.
+- The sender loses the handles that it moved, and the receiver gains those in the message. No
+  process gains or loses any other, and nobody gains a right that the sender lacked.
 - It ends, and doesn't panic. That leaves out the two helpers that add 1 to a 63-bit counter, for a
   new handle and for a duplicate.
 
+**Channels:**
+- A call that's refused leaves the whole kernel, and any message that it was given, exactly as they
+  were.
+- `open_channel` succeeds if there's room for both ends, and gives all rights to two new ones with
+  the capacity that was asked for. An end keeps its capacity, and its other end until that closes.
+- `send` is accepted exactly when the sender may write to the end, the other end is open and has
+  room, each entry is sound, and none would make a loop. If only loops are wrong, it's refused as
+  `:loop` at the first. No end ever waits in its own queue, however deeply.
+- What's sent goes last in the other end's queue, with just the message's resources, rights and
+  data, and zeros where its handles lie. The sender loses the handles that it moved, and no process
+  gains or loses any other.
+- `receive` and `skip` take just the oldest message. No other call removes or alters a message at an
+  end that stays open. So messages are received in the order sent, each once at most.
+- `receive` is accepted exactly when the receiver may read at the end, a message waits, there's room
+  for its handles in known fields, and no slot is bad. Each of those arrives as a new handle to the
+  resource that was sent, with just the rights that were granted. The rest leave zeros, and every
+  other byte is unchanged. No process gains or loses any other handle.
+- In a message that's received, each slot that's wholly inside it reads as 0, or as the number of
+  the handle that it brought there.
+- `status` and `peek` say what's waiting, and `skip` changes no process's handles. All three need
+  the right to read.
+
 **Resources and processes:**
-- Between calls, a resource is open exactly if some process holds a handle to it, and
-  `resource_count` is how many are.
-- No call changes an open resource, makes a handle name another one, or revives a handle that has
-  gone. That leaves out what your own code does with what `resource` or `consume` lends it.
+- Between calls, a resource is open exactly while a process holds it, or it waits, however deeply,
+  at an end that a process holds. `resource_count` is how many are open, and is 0 once every process
+  has exited.
+- No call changes an open ordinary resource, makes a handle name another resource, or revives a
+  handle that has gone. That leaves out what your own code does with what `resource` or `consume`
+  lends it.
 - `open` adds one handle to the resource that it was given, and succeeds if there's room. `close`
   removes one. `exit` removes all of one process's, and `discard` those still in the message. None
-  of them touches another handle, and one that's refused leaves the kernel as it was. A refused
-  `open` does drop the resource that it was given.
+  of them touches another handle that a process holds, and one that's refused leaves the kernel as
+  it was. A refused `open` does drop the resource that it was given.
 - `consume` calls `discard`, whether its closure returns or fails. That's proved for the closures
   that this project gives it.
-- `resource` returns the handle's own resource, exactly when the process holds the handle and it has
-  the rights asked for. `handles` and `find_handle` give just what the process holds.
+- `resource` returns the handle's own resource, exactly when the process holds the handle, it isn't
+  an end, and it has the rights asked for. `handles` and `find_handle` give just what the process
+  holds.
 - Two kernels share no process or handle, as long as their serials don't meet. Each counts up from
   its id, by one for each handle. The id is 1 more than a number that `random_id` drew from 2^62
   values.
@@ -209,12 +238,14 @@ of the two searches, so it's only slow if both sides have very many ends nested 
   its fields, and `anywhere` has none.
 - `take_handle` zeroes that handle's four bytes, and changes no other byte or handle.
 - `slice` and `append_slice` give exactly the bytes that were asked for. They list each handle among
-  those that hasn't been taken out, and no other, in place, with its rights and the transfer that was
-  asked for. They're refused only if the range is outside the message or cuts a handle in two. They
-  don't know if a handle has since been closed or moved, which delivery then refuses.
+  those that hasn't been taken out, and no other, in place, with its rights and the transfer that
+  was asked for. They're refused only if the range is outside the message or cuts a handle in two.
+  They don't know if a handle has since been closed or moved, which delivery then refuses.
 
 The proofs are checked with Int as the type of resource, and assume that memory doesn't run out.
-Apart from `deliver`, `close`, `exit` and `discard`, they say nothing about a call that panics.
+Apart from `deliver`, `close`, `exit`, `discard`, `open_channel`, `receive` and `skip`, they say
+nothing about a call that panics. `open_channel` and `receive` leave out the helper that counts new
+handles, as `deliver` does.
 
 The compiler refuses a program that copies a `Kernel`, or could drop a `Received` without discarding
 it, other than by a panic. Inside the package, it lets only `discard` call the helper that ends one.
@@ -228,12 +259,17 @@ stay open in their own kernel.
 
 - Each kernel gets a different id, among 2,000 kernels and in a test with generated inputs, and the
   panic above happens.
-- A resource's cleanup runs when it's closed, and not during a refused delivery.
-- The message that `consume` discards is the one that it was given, and its closure's failure reaches
-  the caller.
-- Which reason and offset a `Refusal` has, other than for a bad slot.
+- A resource's cleanup runs when it's closed, even inside nested ends, and not during a refused
+  delivery.
+- The message that `consume` discards is the one that it was given, and its closure's failure
+  reaches the caller.
+- Which reason and offset a `Refusal` has, other than for a delivery's bad slot or a send's loop.
+- `send` and its search for a loop end, and don't panic.
 - The 32 rights are all different.
-- A million handles take linear time, and so do a million arrays that overlap. Slots past a message's
-  end take none.
+- A million handles take linear time, and so do a million arrays that overlap. Slots past a
+  message's end take none.
+- Chains of 100,000 nested ends, and a queue of a million messages, are built and closed in a second
+  or two. A long queue doesn't slow down a send or a receive.
 
-Random programs also run on the package and on a plain model, and are compared after every step.
+Random programs, with and without channels, also run on the package and on a plain model, and are
+compared after every step.

@@ -191,6 +191,8 @@ internal spec fn Channels.encloses(self, outer: u32, inner: u32) -> Bool {
   @nesting.encloses(outer, inner)
 }
 
+internal spec fn Channels.depth(self, end: u32) -> Int { @nesting.depth(end) }
+
 internal spec fn Waiting.count_of(self, id: Int) -> Int { @ids.count(each => each == id) }
 
 spec fn count_in(queue: [Waiting], id: Int) -> Int { queue.sum(waiting => waiting.count_of(id)) }
@@ -311,6 +313,29 @@ internal proof fn Channels.counts_its_handles(self, id: u32) {
   claim @count_of(id) >= 0
   claim (@count_of(id) > 0) == any end: u32 { @waits_at(id, end) }
   claim every end: u32 { 0 <= @count_at(end, id) <= @count_of(id) }
+}
+
+// The other claims are written in terms of encloses, so this says what it has to mean.
+internal proof fn Channels.encloses_by_steps(self, outer: u32, inner: u32) {
+  require @has(inner)
+  claim @encloses(outer, inner)
+    == (outer == inner or any next: u32 { @waits_at(next, outer) and @encloses(next, inner) })
+
+  @nesting.encloses_by_steps(inner)
+  @only_ends_enclose(inner)
+  prove every next: u32 { @waits_at(next, outer) == (@count_at(outer, next) > 0) }
+}
+
+internal proof fn Channels.nests_deeper(self, outer: u32, inner: u32) {
+  require @has(inner), @waits_at(inner, outer)
+  claim @depth(outer) < @depth(inner) and not @encloses(inner, outer)
+  claim every end: u32 {
+    if @encloses(end, outer) { @encloses(end, inner) }
+  }
+
+  prove @count_at(outer, inner) > 0
+
+  @nesting.nests_deeper(outer, inner)
 }
 
 proof fn Channels.only_ends_enclose(self, inner: u32) {

@@ -47,6 +47,36 @@ pub proof fn Kernel.is_open_while_named(self, id: u32) {
   @pool.channels.counts_its_handles(id)
 }
 
+// So it's open exactly while a process holds it, or it waits, however deeply, at an end that a
+// process holds.
+pub proof fn Kernel.is_open_while_reachable(self, id: u32) {
+  claim @is_open(id) == (@is_held(id) or any end: u32 { @waits_at(id, end) and @is_anchored(end) })
+
+  @is_open_while_named(id)
+  prove every end: u32 {
+    if @waits_at(id, end) { @is_anchored(end) }
+  } by {
+    @end_is_anchored(end)
+  }
+}
+
+// No end waits in its own queue, directly or inside other ends.
+pub proof fn Kernel.has_no_loop(self, outer: u32, inner: u32) {
+  claim if @is_end(inner) and @waits_at(inner, outer) { not @pool.channels.encloses(inner, outer) }
+
+  if @is_end(inner) and @waits_at(inner, outer) { @pool.channels.nests_deeper(outer, inner) }
+}
+
+// Once every process has exited, nothing is open.
+pub proof fn Kernel.leaks_nothing(self) {
+  claim (any process: Process { @is_running(process) }) or @resource_count() == 0
+
+  if every process: Process { not @is_running(process) } {
+    prove every id: u32 { not @is_open(id) } by { @is_open_while_reachable(id) }
+    @pool.counts_what_is_open()
+  }
+}
+
 // Each kernel draws an id, by which it refuses another kernel's processes and handles. The id is at
 // most 2^62, which leaves almost as many serials above it.
 pub fn Kernel.new() -> Kernel<R> uses Random {

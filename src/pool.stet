@@ -42,6 +42,8 @@ internal fn Pool.add(edit self, take resource: R) {
 
 // Stores the two ends of a new channel, each with a count of 1, and returns their ids.
 internal fn Pool.add_channel(edit self, capacity: Capacity) -> (u32, u32) {
+  proved require @open_count() + 2 <= 1 << 32
+  claim never panics
   claim not (old self).is_open(result.0) and not (old self).is_open(result.1)
   claim every id: Int {
     @count_of(id) == (old self).count_of(id) + Int(id == result.0) + Int(id == result.1)
@@ -212,4 +214,10 @@ internal proof fn Pool.keeps_open(self, before: Pool<R>, end: u32) {
   claim @channels.has(end)
 
   @channels.counts_its_handles(end)
+}
+
+internal proof fn Pool.counts_what_is_open(self) {
+  claim @open_count() == 0 or any id: u32 { @is_open(id) }
+
+  @slab.counts_what_is_open()
 }

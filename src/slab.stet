@@ -11,6 +11,7 @@ internal type Slab<R: Owned> { resources: List<R?>, counts: List<Int>, vacant: L
     every i in 0..j { @vacant[i] != @vacant[j] }
   }
   claim @vacant.size + @open_count() == @counts.size
+  claim @resources.size <= 1 << 32
 
 internal fn Slab.new() -> Slab<R> {
   claim every id: Int { result.count_of(id) == 0 }
@@ -33,6 +34,8 @@ internal fn Slab.next_id(self) -> u32? {
 
 // Stores a resource under next_id(), with a count of 1.
 internal fn Slab.add(edit self, take resource: R) {
+  proved require @next_id() is not none
+  claim @open_count() == (old self).open_count() + 1
   claim if (old self).next_id() is some(id) {
     @differs(old self, id, 1) and identical(@stored(id), some(resource))
   }
@@ -102,4 +105,10 @@ internal spec fn Slab.remains_of(self, before: Slab<R>) -> Bool {
   every id: Int {
     @stored(id) is none or identical(@stored(id), before.stored(id))
   }
+}
+
+internal proof fn Slab.counts_what_is_open(self) {
+  claim @open_count() == 0 or any id: u32 { @stored(id) is not none }
+
+  prove every index, resource in @resources { resource is none or @stored(u32(index)) is not none }
 }
