@@ -91,7 +91,6 @@ internal fn Channels.find_loop(self, end: u32, ids: [u32]) -> Size? {
   claim if result is some(index) { index < ids.size and @encloses(ids[index], end) }
   claim every id in ids[..result else ids.size] { not @encloses(id, end) }
 
-  proof @only_ends_enclose(end)
   if ids.any(id => @has(id)) { @nesting.find_loop(end, ids) } else { none }
 }
 
@@ -340,8 +339,6 @@ internal proof fn Channels.nests_deeper(self, outer: u32, inner: u32) {
 
 proof fn Channels.only_ends_enclose(self, inner: u32) {
   claim every outer: u32 { outer == inner or @has(outer) or not @encloses(outer, inner) }
-
-  @nesting.encloses_by_steps(inner)
 }
 
 proof fn counts_one_more(queue: [Waiting], last: Waiting) {

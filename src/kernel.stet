@@ -73,7 +73,6 @@ pub proof fn Kernel.leaks_nothing(self) {
 
   if every process: Process { not @is_running(process) } {
     prove every id: u32 { not @is_open(id) } by { @is_open_while_reachable(id) }
-    @pool.counts_what_is_open()
   }
 }
 

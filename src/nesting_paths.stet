@@ -8,11 +8,7 @@ proof fn leads_by(links: Links, from: u32, to: u32, steps: Steps) {
   claim links.leads(from, to)
 }
 
-proof fn leads_to_itself(links: Links, end: u32) {
-  claim links.leads(end, end)
-
-  leads_by(links, end, end, Steps { count: 0 })
-}
+proof fn leads_to_itself(links: Links, end: u32) { claim links.leads(end, end) }
 
 // An end that's linked to one that leads to `to` leads there too.
 proof fn leads_on(links: Links, to: u32) {
@@ -114,7 +110,6 @@ proof fn new_ways(before: Links, after: Links, outer: u32, inner: u32, to: u32) 
     }
   }
 
-  leads_to_itself(before, to)
   leads_to_itself(before, outer)
   leads_on(before, to)
   leads_on(before, outer)
@@ -158,11 +153,7 @@ internal proof fn Nesting.encloses_by_steps(self, inner: u32) {
       == (outer == inner or any next: u32 { @count(outer, next) > 0 and @encloses(next, inner) })
   }
 
-  leads_to_itself(@inward, inner)
   leads_on(@inward, inner)
-  holds_of_sources(@inward, inner, end => {
-    end == inner or any next: u32 { @count(end, next) > 0 and @encloses(next, inner) }
-  })
 }
 
 // How many ends enclose this one, counting itself.

@@ -215,9 +215,3 @@ internal proof fn Pool.keeps_open(self, before: Pool<R>, end: u32) {
 
   @channels.counts_its_handles(end)
 }
-
-internal proof fn Pool.counts_what_is_open(self) {
-  claim @open_count() == 0 or any id: u32 { @is_open(id) }
-
-  @slab.counts_what_is_open()
-}

@@ -106,9 +106,3 @@ internal spec fn Slab.remains_of(self, before: Slab<R>) -> Bool {
     @stored(id) is none or identical(@stored(id), before.stored(id))
   }
 }
-
-internal proof fn Slab.counts_what_is_open(self) {
-  claim @open_count() == 0 or any id: u32 { @stored(id) is not none }
-
-  prove every index, resource in @resources { resource is none or @stored(u32(index)) is not none }
-}
