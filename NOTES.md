@@ -1,7 +1,11 @@
 # Notes
 
 ## Open questions about the spec
-None.
+- Is `:loop` the answer that you want when a message is passed on to an end that it carries,
+  directly or inside other ends? The ticket for `pass_on` lists no such refusal, but accepting the
+  call would break rule 10, and could leave ends open for good, against rule 6. So it's refused as
+  a send would be: after every other check, and with the offset of the first such handle. This also
+  applies when one end is named twice, if the message carries the end that it was sent on.
 
 ## Rules that must always hold
 1. Either every handle is delivered, or both processes keep exactly what they had. A delivery that's
@@ -17,7 +21,9 @@ None.
    in a message are closed when it's discarded, however it ends.
 7. A process, a handle or a received message of one kernel never acts on another.
 8. A channel's messages are received in the order sent, each once at most, with just the resources
-   and rights that were sent. Rules 2 to 5 hold for them as they do for a direct delivery.
+   and rights that were sent. Rules 2 to 5 hold for them as they do for a direct delivery. A message
+   that's passed on counts from then on as sent on the second end. It's still received once at most,
+   with just the bytes, resources and rights that were first sent.
 9. A refused call on a channel changes no process, queue or message, and closes nothing.
 10. An end never waits in its own queue, directly or inside other ends that wait there.
 
@@ -48,7 +54,8 @@ None.
 - A call on a channel checks the process, the handle, its kind and its rights, in that order.
 - A send checks the whole side table before it looks for a loop, so a fault in a later entry is the
   reason even if an earlier one would make a loop. Room and slots are checked only on receiving.
-- A handle that was granted without `may_transfer` can still wait and be received.
+- A handle that was granted without `may_transfer` can still wait, be passed on and be received.
+- Passing a message on copies none of its bytes, and long queues make it no slower.
 - When an end closes, the resources that only its messages held are closed before the call returns,
   in no promised order.
 - Dropping a kernel closes the resources that are still open, including those that wait.
