@@ -1,4 +1,5 @@
-import handles { Handle, Kernel, Layout, Message, Process, Refusal, Transfer, anywhere, no_rights }
+import handles { Field, Handle, Kernel, Layout, Message, Process, Refusal, Rights, Transfer }
+import handles { all_rights, anywhere, no_rights }
 import /src/kernel { snapshot }
 
 // Returns the resources that a process holds, in order of their handles' numbers.
@@ -44,4 +45,45 @@ pub fn try_send(
 
   expect message == Message {}
   none
+}
+
+// Delivers a handle directly, and returns the one that the receiver takes out.
+pub fn give(
+  edit kernel: Kernel<Text>,
+  sender: Process,
+  handle: Handle,
+  receiver: Process,
+  transfer: Transfer = :move,
+  rights: Rights = all_rights,
+) -> Handle {
+  var message = Message {}
+  message.add_handle(handle, transfer, rights)
+  arrived = kernel.deliver(sender, edit message, receiver, anywhere)
+  kernel.consume(arrived, (edit _, edit received) => received.take_handle(0))
+    else panic("the handle didn't arrive")
+}
+
+pub fn saying(bytes: [u8]) -> Message { Message { bytes } }
+
+pub fn slot_at(offset: Size) -> Layout { Layout.of([Field.at(offset)]) }
+
+// The bytes of a message that's received, whose handles are all taken out, or why it's refused.
+pub type Outcome = got(List<u8>) | refused(Refusal)
+
+pub fn try_receive(
+  edit kernel: Kernel<Text>,
+  receiver: Process,
+  end: Handle,
+  layout: Layout = anywhere,
+) -> Outcome {
+  before = snapshot(kernel)
+  var received = kernel.receive(receiver, end, layout) catch refusal {
+    expect snapshot(kernel) == before
+    return :refused(refusal)
+  }
+
+  bytes = copy received.bytes
+  for offset in received.handle_offsets() { _ = received.take_handle(offset) }
+  kernel.discard(received)
+  :got(bytes)
 }

@@ -1,25 +1,9 @@
 // A client and a server that talk over a channel.
 
-import handles { Field, Handle, Kernel, Layout, Message, Process, Refusal, Rights, Status }
-import handles { Transfer, all_rights, anywhere, may_read, may_write }
+import handles { Field, Handle, Kernel, Layout, Message, Process, Refusal, Status, anywhere }
+import handles { may_read, may_write }
 import /src/kernel { snapshot }
-import ./helpers { held, message_of, refusal_of, try_send }
-
-// Delivers a handle directly, and returns the one that the receiver takes out.
-fn give(
-  edit kernel: Kernel<Text>,
-  sender: Process,
-  handle: Handle,
-  receiver: Process,
-  transfer: Transfer = :move,
-  rights: Rights = all_rights,
-) -> Handle {
-  var message = Message {}
-  message.add_handle(handle, transfer, rights)
-  arrived = kernel.deliver(sender, edit message, receiver, anywhere)
-  kernel.consume(arrived, (edit _, edit received) => received.take_handle(0))
-    else panic("the handle didn't arrive")
-}
+import ./helpers { give, held, message_of, refusal_of, saying, slot_at, try_receive, try_send }
 
 // The client holds end c of a channel, and the server holds end s, as its number 1.
 type Scene { kernel: Kernel<Text>, client: Process, server: Process, c: Handle, s: Handle }
@@ -31,31 +15,6 @@ fn Scene.new(server_limit: u32 = 9) -> Scene {
   s = give(edit kernel, client, far, server)
   expect s.number == 1
   Scene { kernel, client, server, c, s }
-}
-
-fn saying(bytes: [u8]) -> Message { Message { bytes } }
-
-fn slot_at(offset: Size) -> Layout { Layout.of([Field.at(offset)]) }
-
-// The bytes of a message that's received, whose handles are all taken out, or why it's refused.
-type Outcome = got(List<u8>) | refused(Refusal)
-
-fn try_receive(
-  edit kernel: Kernel<Text>,
-  receiver: Process,
-  end: Handle,
-  layout: Layout = anywhere,
-) -> Outcome {
-  before = snapshot(kernel)
-  var received = kernel.receive(receiver, end, layout) catch refusal {
-    expect snapshot(kernel) == before
-    return :refused(refusal)
-  }
-
-  bytes = copy received.bytes
-  for offset in received.handle_offsets() { _ = received.take_handle(offset) }
-  kernel.discard(received)
-  :got(bytes)
 }
 
 // Checks that receiving, peeking and skipping are all refused alike.
