@@ -16,7 +16,7 @@ import ./processes { Process, Processes }
 import ./received { Arrival, Received, are_in_place }
 import ./refusal { Reason, Refusal }
 import ./slab { Slab }
-import ./rights { Rights, all_rights, may_read, may_write }
+import ./rights { Rights, all_rights, may_read, may_transfer, may_write }
 
 // R is the caller's type of resource. A resource is dropped when its last handle is closed, so a
 // real file is closed then, and a type's cleanup runs. A kernel can't be copied, since the copy
@@ -31,7 +31,7 @@ pub unique type Kernel<R: Owned> { processes: Processes, pool: Pool<R> }
     every each: Process { @is_running(each) == (old self).is_running(each) }
   }
   // No other call adds, removes or alters a message at an end that stays open.
-  claim every pub method except [send, receive, skip, resource, consume] {
+  claim every pub method except [send, receive, skip, pass_on, resource, consume] {
     every id: u32 { not @is_end(id) or @queue(id) == (old self).queue(id) }
   }
   // An end keeps its capacity, and keeps its peer until that closes.

@@ -47,6 +47,25 @@ pub fn try_send(
   none
 }
 
+// Returns why passing a message on is refused, and checks that the refusal has changed nothing. If
+// it isn't refused, it checks that the process has the same handles, and that nothing has closed.
+pub fn try_pass(
+  edit kernel: Kernel<Text>,
+  process: Process,
+  incoming: Handle,
+  outgoing: Handle,
+) -> Refusal? {
+  before = snapshot(kernel)
+  (own, open_count) = (kernel.handles(process) catch _ { [] }, kernel.resource_count())
+  kernel.pass_on(process, incoming, outgoing) catch refusal {
+    expect snapshot(kernel) == before
+    return refusal
+  }
+
+  expect kernel.handles(process) == own and kernel.resource_count() == open_count
+  none
+}
+
 // Delivers a handle directly, and returns the one that the receiver takes out.
 pub fn give(
   edit kernel: Kernel<Text>,
