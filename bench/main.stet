@@ -64,6 +64,18 @@ fn time_channel(count: Int) {
   })
 }
 
+// A message that waits is passed on from one channel to the other, by turns.
+fn time_passing(count: Int) {
+  var setup = Setup(count, count), message = setup.build(:move)
+  var here = setup.kernel.open_channel(setup.sender, 1)
+  var there = setup.kernel.open_channel(setup.sender, 1)
+  setup.kernel.send(setup.sender, here.0, edit message)
+  time_case("pass on", count, () => {
+    setup.kernel.pass_on(setup.sender, here.1, there.0)
+    swap(edit here, edit there)
+  })
+}
+
 // The two processes forward one message back and forth.
 fn time_forwarding(count: Int) {
   var setup = Setup(count, count), message = setup.build(:move)
@@ -93,6 +105,7 @@ fn main() {
     time_duplicates(count)
     time_slots(count)
     time_channel(count)
+    time_passing(count)
     time_forwarding(count)
     time_refusals(count)
   }

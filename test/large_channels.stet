@@ -24,6 +24,17 @@ fn Scene.send(edit self, end: Handle, handle: Handle, transfer: Transfer = :move
   none
 }
 
+// Receives this many messages, which have to bring the resources from 0 upward.
+fn Scene.receive_in_order(edit self, end: Handle, count: Int) {
+  for resource in 0..count {
+    arrived = @kernel.receive(@process, end, anywhere)
+    @kernel.consume(arrived, (edit lent, edit received) => {
+      handle = received.handle_at(0) else panic("a handle didn't arrive")
+      check(lent.resource(received.receiver, handle, no_rights) == resource, "they're in order")
+    })
+  }
+}
+
 // Has each channel's second end wait at that of the one before, with the sends in this order.
 fn nest_ends(order: [Int]) {
   var scene = Scene()
@@ -48,13 +59,7 @@ fn fill_queue(count: Int) {
   }
 
   check(scene.send(near, near) == Refusal { reason: :queue_full }, "the queue is full")
-  for resource in 0..count / 2 {
-    arrived = scene.kernel.receive(scene.process, far, anywhere)
-    scene.kernel.consume(arrived, (edit lent, edit received) => {
-      handle = received.handle_at(0) else panic("a handle didn't arrive")
-      check(lent.resource(received.receiver, handle, no_rights) == resource, "they're in order")
-    })
-  }
+  scene.receive_in_order(far, count / 2)
 
   scene.kernel.close(scene.process, far)
   check(scene.kernel.handles(scene.process) == [near], "the client keeps its end")
@@ -115,6 +120,58 @@ fn retry_large_message(count: Int) {
   }
 }
 
+// A full queue goes once around itself, and then on to another channel. After that, a large message
+// goes back and forth, for which a copy each time would come to 40 terabytes.
+fn route_queue(count: Int) {
+  var scene = Scene()
+  (c, s) = scene.kernel.open_channel(scene.process, count)
+  (x, y) = scene.kernel.open_channel(scene.process, count)
+  for resource in 0..count {
+    check(scene.send(c, scene.kernel.open(scene.process, resource)) is none, "there's room")
+  }
+
+  for outgoing in [c, x] {
+    for _ in 0..count { scene.kernel.pass_on(scene.process, s, outgoing) }
+  }
+
+  scene.receive_in_order(y, count)
+  check(scene.kernel.resource_count() == 4, "only the ends are open")
+
+  var message = Message { bytes: List.filled(200_000_000, u8(1)) }
+  scene.kernel.send(scene.process, c, edit message)
+  for _ in 0..100_000 {
+    scene.kernel.pass_on(scene.process, s, x)
+    scene.kernel.pass_on(scene.process, y, c)
+  }
+
+  bytes = scene.kernel.peek(scene.process, s)
+  check(bytes.size == 200_000_000 and bytes.all(byte => byte == 1), "the message is whole")
+  check(scene.kernel.status(scene.process, y).waiting_count == 0, "it waits only once")
+}
+
+// Each message of a long queue carries an end that has a long queue of other ends, and each is
+// searched for a loop as it's passed on.
+fn route_busy_end(count: Int) {
+  var scene = Scene()
+  (near, busy) = scene.kernel.open_channel(scene.process, count)
+  (c, s) = scene.kernel.open_channel(scene.process, count)
+  (x, y) = scene.kernel.open_channel(scene.process, count)
+  for _ in 0..count {
+    (reply, _) = scene.kernel.open_channel(scene.process, 1)
+    check(scene.send(near, reply) is none, "there's room")
+  }
+
+  for _ in 0..count {
+    check(scene.send(c, busy, :duplicate) is none, "there's no loop")
+  }
+
+  for _ in 0..count { scene.kernel.pass_on(scene.process, s, x) }
+  check(scene.kernel.status(scene.process, y).waiting_count == count, "they've all been passed on")
+
+  scene.kernel.exit(scene.process)
+  check(scene.kernel.resource_count() == 0, "nothing has leaked")
+}
+
 fn main() {
   forward = List.filled_by(99_999, index => index)
   nest_ends(forward)
@@ -127,4 +184,6 @@ fn main() {
   pass_busy_end(200_000)
   send_many_handles(1_000_000)
   retry_large_message(1_000_000)
+  route_queue(1_000_000)
+  route_busy_end(200_000)
 }
