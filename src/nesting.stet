@@ -34,7 +34,7 @@ internal fn Nesting.add(edit self, outer: u32, inner: u32) {
 
 internal fn Nesting.remove(edit self, outer: u32, inner: u32) {
   proved require @count(outer, inner) > 0
-  claim (old self).adds(self, outer, inner)
+  claim (old self).adds(self, outer, inner) and @nests_no_more_than(old self)
 
   @inward.remove(outer, inner)
   @outward.remove(inner, outer)
@@ -138,6 +138,13 @@ internal spec fn Nesting.count(self, outer: u32, inner: u32) -> Int { @inward.co
 // Whether inner is outer, or waits in it, however deeply.
 internal spec fn Nesting.encloses(self, outer: u32, inner: u32) -> Bool {
   @inward.leads(outer, inner)
+}
+
+// Whether an end only encloses another here if it does in the other nesting too.
+internal spec fn Nesting.nests_no_more_than(self, other: Nesting) -> Bool {
+  every outer: u32 {
+    every inner: u32 { other.encloses(outer, inner) or not @encloses(outer, inner) }
+  }
 }
 
 // Whether this nesting is the other, with one more handle to inner waiting at outer.

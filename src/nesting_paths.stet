@@ -136,13 +136,16 @@ proof fn adding_a_link(before: Links, after: Links, outer: u32, inner: u32) {
 proof fn removing_a_link(before: Links, after: Links, outer: u32, inner: u32) {
   require before.adds(after, outer, inner), before.has_no_loop()
   claim after.has_no_loop()
+  claim every to: u32 {
+    every from: u32 { before.leads(from, to) or not after.leads(from, to) }
+  }
 
-  prove every from: u32 {
-    every to: u32 { after.count(from, to) == 0 or not after.leads(to, from) }
+  prove every to: u32 {
+    every from: u32 { before.leads(from, to) or not after.leads(from, to) }
   } by {
-    leads_to_itself(before, from)
-    leads_on(before, from)
-    holds_of_sources(after, from, end => before.leads(end, from))
+    leads_to_itself(before, to)
+    leads_on(before, to)
+    holds_of_sources(after, to, end => before.leads(end, to))
   }
 }
 

@@ -157,6 +157,7 @@ internal fn Pool.enqueue(edit self, end: u32, take waiting: Waiting) {
 internal fn Pool.dequeue(edit self, end: u32) -> Waiting {
   proved require not @channels.queue(end).is_empty()
   claim @channels.pops(old @channels, end, result) and identical(@slab, old @slab)
+  claim @channels.nests_no_more_than(old @channels)
 
   @channels.pop(end) else panic("the caller has checked that a message waits")
 }
