@@ -143,7 +143,6 @@ proof fn removing_a_link(before: Links, after: Links, outer: u32, inner: u32) {
   prove every to: u32 {
     every from: u32 { before.leads(from, to) or not after.leads(from, to) }
   } by {
-    leads_to_itself(before, to)
     leads_on(before, to)
     holds_of_sources(after, to, end => before.leads(end, to))
   }
