@@ -120,6 +120,7 @@ the reply brings report.txt
 | `kernel.status(process, end)` | Returns a `Status`, with `waiting_count` and `is_peer_closed`. |
 | `kernel.peek(process, end)` | Lends the oldest message's bytes, with zeros where its handles lie, so that you can choose a layout. |
 | `kernel.skip(process, end)` | Throws the oldest message away and closes its handles, so that a bad one can't block the queue. |
+| `kernel.pass_on(process, incoming, outgoing)` | Takes the oldest message at `incoming`, and sends it on `outgoing` just as it is. The process gains and loses no handle, so it needs no room and no layout. If it's refused, the message stays first. |
 
 - Every call that fails does so with a `Refusal`, which has a reason and, if it applies, an offset.
 - A handle's number is 4 bytes, little-endian, at any offset. 0 means no handle.
@@ -146,6 +147,13 @@ the reply brings report.txt
   it's sent on.
 - With nothing waiting, `receive`, `peek` and `skip` are refused as `:empty`, or as `:closed` if the
   other end is. No call blocks.
+- `pass_on` needs `may_read` and `may_transfer` at `incoming`, and then `may_write` at `outgoing`.
+  The handles inside the message need no right to transfer, since whoever may transfer `incoming`
+  could give away the whole queue. Next it's refused, in this order: as `receive` is if nothing
+  waits, as `:closed` if `outgoing`'s other end is, as `:queue_full`, or as `:loop`, as a send would
+  be. Only a loop has an offset.
+- Naming one end twice in `pass_on` sends the message back where it came from. Naming the two ends
+  of one channel puts it last in its own queue, even if that's full.
 - An end closes with its last handle, and the messages that wait at it are thrown away, however
   deeply ends are nested. What was sent on it can still be received.
 - A `Process` or a `Handle` of another `Kernel` is refused, and `discard` or `consume` panics if
@@ -165,6 +173,9 @@ Sending, receiving and peeking don't copy the bytes, or read any other message i
 capacity takes no memory until it's used. A message that carries an end is searched for a loop, both
 outward from where it would wait and inward from what it carries. That takes as long as the smaller
 of the two searches, so it's only slow if both sides have very many ends nested in or around them.
+
+Passing a message on took about 35 ns with one handle, and 5 ns for each handle with 10,000 or more.
+It doesn't copy the bytes or read any other message either, and makes the same search for a loop.
 
 ## What's proved
 
@@ -199,8 +210,9 @@ of the two searches, so it's only slow if both sides have very many ends nested 
 - What's sent goes last in the other end's queue, with just the message's resources, rights and
   data, and zeros where its handles lie. The sender loses the handles that it moved, and no process
   gains or loses any other.
-- `receive` and `skip` take just the oldest message. No other call removes or alters a message at an
-  end that stays open. So messages are received in the order sent, each once at most.
+- `receive`, `skip` and `pass_on` take just the oldest message. No other call removes or alters a
+  message at an end that stays open. So messages are received in the order sent, each once at most.
+  One that's passed on counts as sent at that point.
 - `receive` is accepted exactly when the receiver may read at the end, a message waits, there's room
   for its handles in known fields, and no slot is bad. Each of those arrives as a new handle to the
   resource that was sent, with just the rights that were granted. The rest leave zeros, and every
@@ -209,6 +221,13 @@ of the two searches, so it's only slow if both sides have very many ends nested 
   the handle that it brought there.
 - `status` and `peek` say what's waiting, and `skip` changes no process's handles. All three need
   the right to read.
+- `pass_on` is accepted exactly when the process may read and transfer the first end and write to
+  the second, a message waits, and the second's other end is open, has room or is the first, and
+  isn't carried in the message, however deeply. If both ends may be used so, a refusal gives the
+  first of the remaining reasons, and has an offset only for a loop, at the first such handle.
+- A message that's passed on leaves its queue and goes last at the second's other end, with just the
+  bytes, resources and rights that it had. No queue changes otherwise, no process gains or loses a
+  handle, and no resource opens or closes.
 
 **Resources and processes:**
 - Between calls, a resource is open exactly while a process holds it, or it waits, however deeply,
@@ -263,13 +282,15 @@ stay open in their own kernel.
   delivery.
 - The message that `consume` discards is the one that it was given, and its closure's failure
   reaches the caller.
-- Which reason and offset a `Refusal` has, other than for a delivery's bad slot or a send's loop.
-- `send` and its search for a loop end, and don't panic.
+- Which reason and offset a `Refusal` has, other than for a delivery's bad slot, a send's loop, or a
+  `pass_on` whose two ends may be used.
+- `send`, `pass_on` and their search for a loop end, and don't panic.
 - The 32 rights are all different.
 - A million handles take linear time, and so do a million arrays that overlap. Slots past a
   message's end take none.
 - Chains of 100,000 nested ends, and a queue of a million messages, are built and closed in a second
-  or two. A long queue doesn't slow down a send or a receive.
+  or two. A long queue doesn't slow down a send, a receive or a `pass_on`, and a message of 200 MB
+  is passed on 200,000 times without being copied.
 
 Random programs, with and without channels, also run on the package and on a plain model, and are
 compared after every step.
