@@ -181,10 +181,10 @@ It doesn't copy the bytes or read any other message either, and makes the same s
 
 **A delivery,** of any message, however its side table was written, even from a process to itself:
 - If it's refused, the message and the whole kernel are exactly as they were.
-- It's accepted exactly when both processes are running, each entry is sound and no slot is bad. An
-  entry is sound if the bytes hold its handle's number, it starts after the entry before, the sender
-  still holds the handle and has the rights to send it so, and the receiver has room for it at that
-  point.
+- It's accepted exactly when both processes are running, each entry of the side table is sound, the
+  receiver has room for each handle as it arrives, and no slot is bad. An entry is sound if the
+  bytes hold its handle's number, it starts after the one before ends, and the sender still holds
+  the handle, with the rights to send it that way.
 - It's refused as `:bad_slot` exactly when nothing but slots is wrong, and then the offset is the
   lowest bad slot's.
 - When it arrives, each slot that's wholly inside it reads as 0, or as the number of the handle that
@@ -196,17 +196,17 @@ It doesn't copy the bytes or read any other message either, and makes the same s
   unchanged.
 - The sender loses the handles that it moved, and the receiver gains those in the message. No
   process gains or loses any other, and nobody gains a right that the sender lacked.
-- It ends, and doesn't panic. That leaves out the two helpers that add 1 to a 63-bit counter, for a
-  new handle and for a duplicate.
+- It always finishes.
 
 **Channels:**
 - A call that's refused leaves the whole kernel, and any message that it was given, exactly as they
   were.
 - `open_channel` succeeds if there's room for both ends, and gives all rights to two new ones with
   the capacity that was asked for. An end keeps its capacity, and its other end until that closes.
+- No end ever waits in its own queue, directly or inside other ends. That would be a loop.
 - `send` is accepted exactly when the sender may write to the end, the other end is open and has
-  room, each entry is sound, and none would make a loop. If only loops are wrong, it's refused as
-  `:loop` at the first. No end ever waits in its own queue, however deeply.
+  room, each entry is sound, and none would make a loop. If a loop is all that's wrong, it's refused
+  as `:loop`, at the first handle that would make one.
 - What's sent goes last in the other end's queue, with just the message's resources, rights and
   data, and zeros where its handles lie. The sender loses the handles that it moved, and no process
   gains or loses any other.
@@ -221,11 +221,12 @@ It doesn't copy the bytes or read any other message either, and makes the same s
   the handle that it brought there.
 - `status` and `peek` say what's waiting, and `skip` changes no process's handles. All three need
   the right to read.
-- `pass_on` is accepted exactly when the process may read and transfer the first end and write to
-  the second, a message waits, and the second's other end is open, has room or is the first, and
-  isn't carried in the message, however deeply. If both ends may be used so, a refusal gives the
-  first of the remaining reasons, and has an offset only for a loop, at the first such handle.
-- A message that's passed on leaves its queue and goes last at the second's other end, with just the
+- `pass_on` is accepted exactly when the process may read and transfer `incoming` and write to
+  `outgoing`, a message waits, `outgoing`'s other end is open and has room, and the message would
+  make no loop there. A message that goes back into its own queue needs no room.
+- If the process has those rights, a refused `pass_on` gives the first of the other reasons, in that
+  order. Only a loop has an offset, which is that of the first handle that would make one.
+- A message that's passed on leaves its queue and goes last at `outgoing`'s other end, with just the
   bytes, resources and rights that it had. No queue changes otherwise, no process gains or loses a
   handle, and no resource opens or closes.
 
@@ -234,20 +235,17 @@ It doesn't copy the bytes or read any other message either, and makes the same s
   at an end that a process holds. `resource_count` is how many are open, and is 0 once every process
   has exited.
 - No call changes an open ordinary resource, makes a handle name another resource, or revives a
-  handle that has gone. That leaves out what your own code does with what `resource` or `consume`
-  lends it.
+  handle that has gone. Your own code can still change a resource that `resource` lends it.
 - `open` adds one handle to the resource that it was given, and succeeds if there's room. `close`
   removes one. `exit` removes all of one process's, and `discard` those still in the message. None
   of them touches another handle that a process holds, and one that's refused leaves the kernel as
   it was. A refused `open` does drop the resource that it was given.
-- `consume` calls `discard`, whether its closure returns or fails. That's proved for the closures
-  that this project gives it.
+- `consume` calls `discard`, whether its closure returns or fails.
 - `resource` returns the handle's own resource, exactly when the process holds the handle, it isn't
   an end, and it has the rights asked for. `handles` and `find_handle` give just what the process
   holds.
-- Two kernels share no process or handle, as long as their serials don't meet. Each counts up from
-  its id, by one for each handle. The id is 1 more than a number that `random_id` drew from 2^62
-  values.
+- Two kernels share no process or handle, unless their serial numbers overlap. Each kernel draws its
+  id from 2^62 values, and gives its handles hidden serial numbers that count up from there.
 
 **Messages and layouts:**
 - `add_handle` records the handle, transfer and rights that it was given, at the right offset.
@@ -261,10 +259,14 @@ It doesn't copy the bytes or read any other message either, and makes the same s
   was asked for. They're refused only if the range is outside the message or cuts a handle in two.
   They don't know if a handle has since been closed or moved, which delivery then refuses.
 
-The proofs are checked with Int as the type of resource, and assume that memory doesn't run out.
-Apart from `deliver`, `close`, `exit`, `discard`, `open_channel`, `receive` and `skip`, they say
-nothing about a call that panics. `open_channel` and `receive` leave out the helper that counts new
-handles, as `deliver` does.
+**Where the proofs stop:**
+- They're checked with Int as the type of resource, and assume that memory doesn't run out.
+- `consume` is proved only for the closures that this project gives it. The rules above on what "no
+  call" or "no other call" does leave it out, so it's only tested that it does nothing but run your
+  closure and discard the message.
+- `deliver`, `close`, `exit`, `discard`, `open_channel`, `receive` and `skip` are proved not to
+  panic, apart from overflowing a 63-bit count of handles, and the check at run time below. The
+  rules about any other call hold if it doesn't panic.
 
 The compiler refuses a program that copies a `Kernel`, or could drop a `Received` without discarding
 it, other than by a panic. Inside the package, it lets only `discard` call the helper that ends one.
@@ -289,8 +291,10 @@ stay open in their own kernel.
 - A million handles take linear time, and so do a million arrays that overlap. Slots past a
   message's end take none.
 - Chains of 100,000 nested ends, and a queue of a million messages, are built and closed in a second
-  or two. A long queue doesn't slow down a send, a receive or a `pass_on`, and a message of 200 MB
-  is passed on 200,000 times without being copied.
+  or two. A message of 200 MB is passed on 200,000 times without being copied.
+- A send, a receive or a `pass_on` isn't slowed down by the length of the queues that the message
+  leaves or joins. A long queue at an end that it carries can slow the search for a loop (see
+  Speed).
 
 Random programs, with and without channels, also run on the package and on a plain model, and are
 compared after every step.
