@@ -38,3 +38,43 @@ README.md or NOTES.md names each of these gaps. They could hurt a user, the wors
    outside a slot can name a receiver's own handle.** With `anywhere`, a client sent the number of
    the worker's secret as data, and `find_handle` returned the secret. `handle_at` rightly gave
    none. The ticket that added slots kept both, so they need no new decision.
+
+## 2027-01-09, at 0095951
+
+**No bug found.** This review looked where the one above didn't.
+
+- 3,300 random programs, of 3.2 million steps in all, ran from an importing program and on a new
+  model in Python. Every reason, offset, handle number, byte and right agreed, for deliveries,
+  slots, slices, channels and `pass_on`.
+- Thirteen types of resource, since the proofs use only Int. They included optionals that are none,
+  an empty record and a 64 KB array. The compiler refused a `Received` as a resource, and six other
+  ways to lose one in a container or a generic function.
+- A handle at offset 4,500,000,000, a message of 20 million handles, a layout of a million slots,
+  and 3 million channels opened and closed beside up to a million others. Each took under 8 s.
+- 5,000 tasks that shared one kernel, and cleanups that wait while their task's deadline passes.
+- The project's tests as JavaScript and as Wasm, and README.md's two examples in a new project.
+- The benchmark before channels, before `pass_on` and now. The older calls are about as fast.
+
+### For the owner to decide
+
+The worst is first. README.md names the gaps in 1 and 4, and promises nothing about 2 and 3.
+
+1. **A panic that the kernel outlives leaves a received message's handles open.** Keep a kernel in
+   a `shared type`. In `tasks.isolated`, receive a request that brings a resource and a reply end,
+   and panic before discarding it. Both stayed open until the receiver exited, and the client's end
+   didn't see its peer close, so a client would wait in vain. README.md mentions this only as "other
+   than by a panic". In a server, where a panic ends just one request, these would pile up.
+2. **`handles` takes as long as the most handles that the process ever held, and a sender can set
+   that.** A server has the default limit, and holds one handle. A client delivers a million
+   duplicates in one 4 MB message, by `anywhere`, and the server discards it. 10,000 calls of
+   `handles(server)` then took 25 s, each returning one handle, where they take 0.14 ms without that
+   message. After a process had opened and closed a million itself, 100,000 requests with one such
+   call each took 222 s, and 20 ms without the burst. This is the nearest thing to a bug. I didn't
+   count it, since a table that never shrinks is a usual design, and `handle_limit` bounds it.
+3. **A queue keeps the memory of its longest backlog while its end is open.** Pass a backlog of a
+   million empty messages along 20 channels, one channel at a time, and skip them at the last. With
+   nothing waiting, the program still used 1.5 GB. With one channel it used 76 MB.
+4. **Two kernels that get the same bytes from `Random` accept each other's handles.** With a
+   provider that always gives the same bytes, as a repeatable simulation might, one kernel's process
+   and handle read the other's resource, with no refusal. The ticket that added slots kept random
+   ids, so this needs no new decision.
