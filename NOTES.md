@@ -1,11 +1,7 @@
 # Notes
 
 ## Open questions about the spec
-- Is `:loop` the answer that you want when a message is passed on to an end that it carries,
-  directly or inside other ends? The ticket for `pass_on` lists no such refusal, but accepting the
-  call would break rule 10, and could leave ends open for good, against rule 6. So it's refused as
-  a send would be: after every other check, and with the offset of the first such handle. This also
-  applies when one end is named twice, if the message carries the end that it was sent on.
+None.
 
 ## Rules that must always hold
 1. Either every handle is delivered, or both processes keep exactly what they had. A delivery that's
@@ -54,6 +50,9 @@
 - A call on a channel checks the process, the handle, its kind and its rights, in that order.
 - A send checks the whole side table before it looks for a loop, so a fault in a later entry is the
   reason even if an earlier one would make a loop. Room and slots are checked only on receiving.
+- A pass that would make a loop is refused as `:loop`, after every other check, at the first such
+  handle's offset. That also applies when one end is named twice, if the message carries the end
+  that it was sent on.
 - A handle that was granted without `may_transfer` can still wait, be passed on and be received.
 - Passing a message on copies none of its bytes, and the length of neither queue makes it slower. If
   it carries an end, it's searched for a loop, at the same cost as in a send.
