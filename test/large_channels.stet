@@ -1,34 +1,14 @@
 // Nests 100,000 ends, and fills queues with a million messages. Any step that took quadratic time
 // would keep this from finishing, and one that recursed would run out of stack.
 
-import handles { Field, Handle, Kernel, Layout, Message, Process, Refusal, Transfer, anywhere }
-import handles { no_rights }
-
-fn check(holds: Bool, what: Str) {
-  if not holds { panic("expected that {what}") }
-}
-
-type Scene { kernel: Kernel<Int>, process: Process }
-
-fn Scene.new() -> Scene {
-  var kernel = Kernel<Int>.new()
-  process = kernel.spawn()
-  Scene { kernel, process }
-}
-
-// Sends one handle, and returns why that's refused.
-fn Scene.send(edit self, end: Handle, handle: Handle, transfer: Transfer = :move) -> Refusal? {
-  var message = Message {}
-  message.add_handle(handle, transfer)
-  @kernel.send(@process, end, edit message) catch refusal { return refusal }
-  none
-}
+import handles { Field, Handle, Layout, Message, Refusal, anywhere, no_rights }
+import ./scene { Scene, check }
 
 // Receives this many messages, which have to bring the resources from 0 upward.
-fn Scene.receive_in_order(edit self, end: Handle, count: Int) {
+fn receive_in_order(edit scene: Scene, end: Handle, count: Int) {
   for resource in 0..count {
-    arrived = @kernel.receive(@process, end, anywhere)
-    @kernel.consume(arrived, (edit lent, edit received) => {
+    arrived = scene.kernel.receive(scene.process, end, anywhere)
+    scene.kernel.consume(arrived, (edit lent, edit received) => {
       handle = received.handle_at(0) else panic("a handle didn't arrive")
       check(lent.resource(received.receiver, handle, no_rights) == resource, "they're in order")
     })
@@ -59,7 +39,7 @@ fn fill_queue(count: Int) {
   }
 
   check(scene.send(near, near) == Refusal { reason: :queue_full }, "the queue is full")
-  scene.receive_in_order(far, count / 2)
+  receive_in_order(edit scene, far, count / 2)
 
   scene.kernel.close(scene.process, far)
   check(scene.kernel.handles(scene.process) == [near], "the client keeps its end")
@@ -134,7 +114,7 @@ fn route_queue(count: Int) {
     for _ in 0..count { scene.kernel.pass_on(scene.process, s, outgoing) }
   }
 
-  scene.receive_in_order(y, count)
+  receive_in_order(edit scene, y, count)
   check(scene.kernel.resource_count() == 4, "only the ends are open")
 
   var message = Message { bytes: List.filled(200_000_000, u8(1)) }
