@@ -1,6 +1,7 @@
 // What the scripts in this folder share.
 
 import handles { Handle, Kernel, Message, Process, Refusal, Transfer }
+import runtime
 
 pub fn check(holds: Bool, what: Str) {
   if not holds { panic("expected that {what}") }
@@ -20,4 +21,17 @@ pub fn Scene.send(edit self, end: Handle, handle: Handle, transfer: Transfer = :
   message.add_handle(handle, transfer)
   @kernel.send(@process, end, edit message) catch refusal { return refusal }
   none
+}
+
+// Runs some work, which has to take less CPU time than this. Waiting for a busy machine is left out.
+pub fn check_time<E>(what: Str, limit: Duration, work: fn() fails E) fails E {
+  start = cpu_time()
+  work()
+  taken = cpu_time() - start
+  Console.print("{what} took {taken}")
+  check(taken < limit, "{what} would take under {limit}, and not {taken}")
+}
+
+fn cpu_time() -> Duration {
+  1us * (runtime.read(:cpu_micros) else panic("a native build counts its CPU time"))
 }
