@@ -1,0 +1,106 @@
+// Draws two large groups of nested ends, and traffic that sends ends of one into the other. The
+// work is counted in the test runner's steps, which are the same on every machine.
+
+import handles { Handle, Kernel, Process }
+import random
+import runtime
+import ./helpers { message_of }
+
+// What's sent on near waits at far.
+data Channel { near: Handle, far: Handle }
+
+// Which of a group's earlier ends a new one is nested with.
+type Shape = fan | chain | tree
+
+// Which of a group's ends the traffic uses.
+type Choice = first | last | any
+
+data Plan { shape: Shape, choice: Choice }
+
+// An end of the outer group waits in later ones, and an end of the inner group in an earlier one.
+type Traffic {
+  kernel: Kernel<Text>,
+  process: Process,
+  rng: random.Rng,
+  outer: List<Channel> = [],
+  inner: List<Channel> = [],
+}
+
+fn Traffic.open(edit self) -> Channel {
+  (near, far) = @kernel.open_channel(@process, Int.max_value())
+  Channel { near, far }
+}
+
+fn Traffic.nest(edit self, outer: Channel, inner: Channel) {
+  var message = message_of([(inner.far, :duplicate)])
+  @kernel.send(@process, outer.near, edit message)
+}
+
+fn choose(edit rng: random.Rng, group: [Channel], choice: Choice) -> Channel {
+  match choice {
+    :first => group[0]
+    :last => group[group.size - 1]
+    :any => group[rng.below(group.size)]
+  }
+}
+
+table growing_point(shape: Shape) -> Choice {
+  :fan   => :first
+  :chain => :last
+  :tree  => :any
+}
+
+// Adds an end to each group. It may be nested with another new one already.
+fn Traffic.grow(edit self, outer_shape: Shape, inner_shape: Shape) {
+  (around, inside) = (@open(), @open())
+  if @rng.below(4) == 0 {
+    @nest(@open(), around)
+    @nest(inside, @open())
+  }
+
+  @nest(around, choose(edit @rng, @outer, growing_point(outer_shape)))
+  @nest(choose(edit @rng, @inner, growing_point(inner_shape)), inside)
+  @outer.push(around)
+  @inner.push(inside)
+}
+
+fn steps_so_far() -> Int {
+  runtime.read(:test_steps) else panic("a native test counts its steps")
+}
+
+// Returns the steps that the traffic takes, once each group has this many ends.
+fn work(size: Int, outer: Plan, inner: Plan, is_taken: Bool, seed: Int) -> Int {
+  var kernel = Kernel<Text>.new()
+  process = kernel.spawn()
+  var traffic = Traffic { kernel, process, rng: random.new(seed) }
+  traffic.outer.push(traffic.open())
+  traffic.inner.push(traffic.open())
+  for _ in 1..size { traffic.grow(outer.shape, inner.shape) }
+
+  (router, start) = (traffic.open(), steps_so_far())
+  for _ in 0..size {
+    destination = choose(edit traffic.rng, traffic.outer, outer.choice)
+    sent = choose(edit traffic.rng, traffic.inner, inner.choice)
+    if traffic.rng.below(2) == 0 {
+      traffic.nest(destination, sent)
+    } else {
+      traffic.nest(router, sent)
+      traffic.kernel.pass_on(process, router.far, destination.near)
+    }
+
+    if is_taken { traffic.kernel.skip(process, destination.far) }
+    if traffic.rng.below(4) == 0 { traffic.grow(outer.shape, inner.shape) }
+  }
+
+  steps_so_far() - start
+}
+
+// Ten times the calls take ten times the work, or a hundred if each is slowed by what's nested.
+test "calls that send ends one way take no longer among many ends than among few" (
+  outer: Plan,
+  inner: Plan,
+  is_taken: Bool,
+  seed: Int,
+) {
+  expect work(600, outer, inner, is_taken, seed) < 30 * work(60, outer, inner, is_taken, seed)
+}
