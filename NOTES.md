@@ -55,7 +55,7 @@ None.
   that it was sent on.
 - A handle that was granted without `may_transfer` can still wait, be passed on and be received.
 - Passing a message on copies none of its bytes, and the length of neither queue makes it slower. If
-  it carries an end, it's searched for a loop, at the same cost as in a send.
+  it carries an end, the check for a loop costs the same as in a send.
 - When an end closes, the resources that only its messages held are closed before the call returns,
   in no promised order.
 - Dropping a kernel closes the resources that are still open, including those that wait.

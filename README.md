@@ -170,12 +170,24 @@ end take no time. A slice copies its own bytes once. bench/main.stet times this.
 
 A message that goes through a channel took about twice as long as one that's delivered directly.
 Sending, receiving and peeking don't copy the bytes, or read any other message in the queue, and
-capacity takes no memory until it's used. A message that carries an end is searched for a loop, both
-outward from where it would wait and inward from what it carries. That takes as long as the smaller
-of the two searches, so it's only slow if both sides have very many ends nested in or around them.
+capacity takes no memory until it's used.
 
 Passing a message on took about 35 ns with one handle, and 5 ns for each handle with 10,000 or more.
-It doesn't copy the bytes or read any other message either, and makes the same search for a loop.
+It doesn't copy the bytes or read any other message either.
+
+When a message that carries an end is sent or passed on, it may be searched for a loop, both outward
+from where it would wait and inward from what it carries. That takes as long as the smaller of the
+two searches, and the kernel remembers which way round a long one found the ends. So sending ends
+the same way again is quick, whether or not the earlier messages still wait. Joining two chains of
+16,000 ends 16,000 times took 40 ms in all, with the setting up.
+
+These can still be slow each time, but only if very many ends are nested both around the destination
+and inside what's carried. bench/loops.stet times the first two with those chains.
+- **A call that's refused as a loop** took 5 ms. A refusal changes nothing, so it isn't remembered.
+- **Nesting two such ends each way by turns** took 5 ms for each send.
+- **A send can undo what was remembered,** so that the next one searches that far again. It has to
+  put the destination inside another end, or another end inside what's carried, and that other end
+  has to have more than a few ends nested with it or to have been in a long search itself.
 
 ## What's proved
 
@@ -293,8 +305,8 @@ stay open in their own kernel.
 - Chains of 100,000 nested ends, and a queue of a million messages, are built and closed in a second
   or two. A message of 200 MB is passed on 200,000 times without being copied.
 - A send, a receive or a `pass_on` isn't slowed down by the length of the queues that the message
-  leaves or joins. A long queue at an end that it carries can slow the search for a loop (see
-  Speed).
+  leaves or joins. Ends that are sent one way, from one group of nested ends into another, take
+  about as long each however large the groups are (see Speed).
 
 Random programs, with and without channels, also run on the package and on a plain model, and are
 compared after every step.

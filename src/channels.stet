@@ -104,11 +104,16 @@ internal fn Channels.push(edit self, end: u32, take waiting: Waiting) {
   proved require @has(end) and every id in waiting.ids { not @encloses(id, end) }
   claim @pushes(old self, end, waiting)
 
-  for index, id in waiting.ids {
-    invariant every each in waiting.ids { not @nesting.encloses(each, end) }
-    invariant links_more(@nesting, old @nesting, @ends, end, waiting.ids[..index])
+  inner_ends = waiting.ids.filter(id => @ends.has(id))
+  @nesting.order_levels(end, inner_ends)
+  for index, id in inner_ends {
+    invariant every each in inner_ends {
+      not @nesting.encloses(each, end) and @nesting.levels.are_in_order(end, each)
+    }
 
-    if @ends.has(id) { @nesting.add(end, id) }
+    invariant links_more(@nesting, old @nesting, @ends, end, inner_ends[..index])
+
+    @nesting.add(end, id)
   }
 
   spec pushed = waiting

@@ -1,7 +1,20 @@
 // Which ends wait in which ends' queues. It's kept apart from the queues, so that the search for a
 // loop never reads a message.
+//
+// Each end has a level, and never waits at an end whose level is higher. So an end that's sent to a
+// lower level makes no loop, and any other search only has to visit the levels between the two
+// ends. A long search leaves its two ends on different levels, which spares the calls that follow
+// it.
 
 part nesting_paths
+
+import ./levels { Band, Levels }
+
+// A search that takes no more turns than this costs too little to be worth changing any levels.
+const short_search = 16
+
+// How many of those turns one walk gets to itself, if its ends are the better ones to move.
+const head_start = 8
 
 // For each end, the ends that it's linked to, and by how many handles.
 type Links { by_end: Map<u32, Map<u32, Size>> = Map() }
@@ -10,21 +23,22 @@ type Links { by_end: Map<u32, Map<u32, Size>> = Map() }
   }
 
 // A handle to an inner end that waits at an outer end is a link each way between them.
-internal type Nesting { inward: Links, outward: Links }
+internal type Nesting { inward: Links, outward: Links, internal readonly levels: Levels }
   claim are_mirrored(@inward, @outward) and @inward.has_no_loop()
+  claim @inward.never_descend(@levels)
 
 internal fn Nesting.new() -> Nesting {
   claim every outer: u32 {
     every inner: u32 { result.count(outer, inner) == 0 }
   }
 
-  Nesting { inward: Links {}, outward: Links {} }
+  Nesting { inward: Links {}, outward: Links {}, levels: Levels.new() }
 }
 
 // Records that one more handle to inner waits at outer.
 internal fn Nesting.add(edit self, outer: u32, inner: u32) {
-  proved require not @encloses(inner, outer)
-  claim @adds(old self, outer, inner)
+  proved require not @encloses(inner, outer) and @levels.are_in_order(outer, inner)
+  claim @adds(old self, outer, inner) and identical(@levels, old @levels)
   claim every end: u32 { (old self).encloses(end, outer) or not @encloses(end, outer) }
 
   @inward.add(outer, inner)
@@ -39,6 +53,63 @@ internal fn Nesting.remove(edit self, outer: u32, inner: u32) {
   @inward.remove(outer, inner)
   @outward.remove(inner, outer)
   proof removing_a_link(old @inward, @inward, outer, inner)
+  @reset_if_unlinked(outer)
+  @reset_if_unlinked(inner)
+}
+
+// An end that has no links may be about to close, and its id to be reused.
+fn Nesting.reset_if_unlinked(edit self, end: u32) {
+  claim @has_same_links(old self)
+
+  if @levels.of(end) == 0 or @inward.has_any(end) or @outward.has_any(end) { return }
+  @levels.set(end, 0)
+}
+
+// Readies these ends to wait at outer. If that takes a change of levels, or if find_loop had a long
+// search, it lowers outer and the ends around it or raises those inside, whichever it finds first.
+internal fn Nesting.order_levels(edit self, outer: u32, ends: [u32]) {
+  proved require every end in ends { not @encloses(end, outer) }
+  claim @has_same_links(old self) and every end in ends { @levels.are_in_order(outer, end) }
+
+  var up = Walk {}, down = Walk {}, band = Band.at(@levels.of(outer))
+  for index, end in ends {
+    invariant band.lowest <= band.highest == @levels.of(outer)
+    invariant down.has_followed(@inward, @levels, band) and down.finished == down.followed == 0
+    invariant every each in down.seen { not @encloses(each, outer) }
+    invariant every each in ends[..index] {
+      down.seen.has(each) or @levels.are_in_order(outer, each)
+    }
+
+    if @levels.are_in_order(outer, end) and not @could_loop(outer, end) { continue }
+    down.visit(end)
+    band.lowest = min(band.lowest, @levels.of(end))
+  }
+
+  if down.is_done() { return }
+  up.visit(outer)
+
+  // It takes a long search to get far from level 0, which moving that end back would waste. So the
+  // walk from the end that's nearer to 0 has a head start.
+  var turns = 0
+  while not up.is_done() and not down.is_done() {
+    invariant up.has_followed(@outward, @levels, band) and up.seen.has(outer)
+    invariant down.has_followed(@inward, @levels, band)
+    invariant every each in down.seen { not @encloses(each, outer) }
+    invariant every each in ends { down.seen.has(each) or @levels.are_in_order(outer, each) }
+
+    turns += 1
+    if turns > head_start or band.highest <= -band.lowest { up.step(@outward, @levels, band) }
+    if turns > head_start or band.highest >= -band.lowest { down.step(@inward, @levels, band) }
+    proof leads_on(@inward, outer)
+  }
+
+  proof leads_to_itself(@inward, outer)
+  gap = Int(turns > short_search)
+  if down.is_done() {
+    @levels.set_all(down.seen, band.highest + gap)
+  } else {
+    @levels.set_all(up.seen, band.lowest - gap)
+  }
 }
 
 // Returns the index of the first of these ids that would make a loop if it waited at outer.
@@ -49,31 +120,35 @@ internal fn Nesting.find_loop(self, outer: u32, ids: [u32]) -> Size? {
   claim if result is some(index) { index < ids.size and @encloses(ids[index], outer) }
   claim every id in ids[..result else ids.size] { not @encloses(id, outer) }
 
+  band = @band_between(outer, ids)
   var up = Walk {}, down = Walk {}
   up.visit(outer)
   proof leads_to_itself(@inward, outer)
   for index, id in ids {
     invariant every earlier in ids[..index] { not @encloses(earlier, outer) }
-    invariant up.has_followed(@outward) and down.has_followed(@inward)
+    invariant up.has_followed(@outward, @levels, band) and down.has_followed(@inward, @levels, band)
     invariant up.seen.has(outer) and every end in up.seen { @encloses(end, outer) }
     invariant every end in down.seen { not @encloses(end, outer) }
 
+    if not @could_loop(outer, id) { continue }
+
     down.visit(id)
     while not up.is_done() and not down.is_done() {
-      invariant up.has_followed(@outward) and down.has_followed(@inward)
+      invariant up.has_followed(@outward, @levels, band)
+        and down.has_followed(@inward, @levels, band)
       invariant up.seen.has(outer) and every end in up.seen { @encloses(end, outer) }
       invariant down.seen.has(id)
       invariant @encloses(id, outer) or every end in down.seen { not @encloses(end, outer) }
 
-      up.step(@outward)
-      down.step(@inward)
+      up.step(@outward, @levels, band)
+      down.step(@inward, @levels, band)
       proof leads_on(@inward, outer)
     }
 
     proof if up.is_done() {
-      has_every_source(@inward, up.seen, id, outer)
+      has_every_source(@inward, @levels, band, up.seen, id, outer)
     } else {
-      has_every_target(@inward, down.seen, id, outer)
+      has_every_target(@inward, @levels, band, down.seen, outer)
     }
 
     is_loop = if up.is_done() { up.seen.has(id) } else { down.seen.has(outer) }
@@ -81,6 +156,43 @@ internal fn Nesting.find_loop(self, outer: u32, ids: [u32]) -> Size? {
   }
 
   none
+}
+
+// Returns false if it takes no search to see that inner could wait at outer without a loop.
+fn Nesting.could_loop(self, outer: u32, inner: u32) -> Bool {
+  claim if result { @levels.are_in_order(inner, outer) } else { not @encloses(inner, outer) }
+
+  proof leads_no_lower(@inward, @levels, inner, outer)
+  proof holds_of_sources(@inward, outer, end => {
+    end == outer or (@inward.has_any(end) and @outward.has_any(outer))
+  })
+
+  if inner == outer { return true }
+  @inward.has_any(inner)
+    and @outward.has_any(outer)
+    and @levels.are_in_order(inner, outer)
+    and not @inward.has(outer, inner)
+}
+
+// Returns the levels that a loop could pass through, if these ids waited at outer.
+fn Nesting.band_between(self, outer: u32, ids: [u32]) -> Band {
+  claim result.lowest <= result.highest == @levels.of(outer)
+  claim every id in ids {
+    result.lowest <= @levels.of(id) or not @could_loop(outer, id)
+  }
+
+  var band = Band.at(@levels.of(outer))
+  for id in ids {
+    if @levels.of(id) < band.lowest and @could_loop(outer, id) { band.lowest = @levels.of(id) }
+  }
+
+  band
+}
+
+fn Links.has_any(self, from: u32) -> Bool { @by_end.has(from) }
+
+fn Links.has(self, from: u32, to: u32) -> Bool {
+  @by_end.get(from) is some(counts) and counts.has(to)
 }
 
 fn Links.add(edit self, from: u32, to: u32) {
@@ -105,24 +217,25 @@ fn Links.target(self, from: u32, position: Size) -> u32? {
   if position < counts.size { counts.key_at(position) } else { none }
 }
 
-// A breadth-first search that follows one link at a time. It has followed every link of the first
-// `finished` ends that it has seen, and the first `followed` links of the next.
+// A breadth-first search that follows one link at a time, and stays within a band of levels. It has
+// followed every link of the first `finished` ends that it has seen, and the first `followed` links
+// of the next.
 type Walk { seen: Set<u32> = Set(), finished: Size = 0, followed: Size = 0 }
 
 fn Walk.visit(edit self, end: u32) { @seen.add(end) }
 
 fn Walk.is_done(self) -> Bool { @finished == @seen.size }
 
-fn Walk.step(edit self, links: Links) {
-  proved require @has_followed(links) and not @is_done()
-  claim @has_followed(links)
+fn Walk.step(edit self, links: Links, levels: Levels, band: Band) {
+  proved require @has_followed(links, levels, band) and not @is_done()
+  claim @has_followed(links, levels, band)
   claim every end in old @seen { @seen.has(end) }
   claim every end in @seen {
     (old @seen).has(end) or any from in old @seen { links.count(from, end) > 0 }
   }
 
   if links.target(@seen.key_at(@finished), @followed) is some(end) {
-    @visit(end)
+    if levels.is_in(end, band) { @visit(end) }
     @followed += 1
   } else {
     @finished += 1
@@ -145,6 +258,10 @@ internal spec fn Nesting.nests_no_more_than(self, other: Nesting) -> Bool {
   every outer: u32 {
     every inner: u32 { other.encloses(outer, inner) or not @encloses(outer, inner) }
   }
+}
+
+internal spec fn Nesting.has_same_links(self, other: Nesting) -> Bool {
+  identical(@inward, other.inward)
 }
 
 // Whether this nesting is the other, with one more handle to inner waiting at outer.
@@ -194,13 +311,26 @@ spec fn Links.has_no_loop(self) -> Bool {
   }
 }
 
-// Whether the walk has seen the ends that all the links that it has followed lead to.
-spec fn Walk.has_followed(self, links: Links) -> Bool {
+// Whether no link leads to a lower level.
+spec fn Links.never_descend(self, levels: Levels) -> Bool {
+  every from: u32 {
+    every to: u32 { @count(from, to) == 0 or levels.are_in_order(from, to) }
+  }
+}
+
+// Whether the walk has stayed within the band, and has seen each end there that a link that it has
+// followed leads to.
+spec fn Walk.has_followed(self, links: Links, levels: Levels, band: Band) -> Bool {
   (@finished < @seen.size or (@finished == @seen.size and @followed == 0))
+    and (every end in @seen { levels.is_in(end, band) })
     and (every index in 0..@finished {
-      every to: u32 { links.count(@seen.key_at(index), to) == 0 or @seen.has(to) }
+      every to: u32 {
+        links.count(@seen.key_at(index), to) == 0 or @seen.has(to) or not levels.is_in(to, band)
+      }
     })
     and if @finished < @seen.size and links.by_end.get(@seen.key_at(@finished)) is some(counts) {
-      every position in 0..min(@followed, counts.size) { @seen.has(counts.key_at(position)) }
+      every position in 0..min(@followed, counts.size) {
+        @seen.has(counts.key_at(position)) or not levels.is_in(counts.key_at(position), band)
+      }
     }
 }

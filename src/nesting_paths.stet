@@ -71,24 +71,46 @@ proof fn holds_within(links: Links, to: u32, holds: fn(u32) -> Bool, steps: Int)
   if steps > 0 { holds_within(links, to, holds, steps - 1) }
 }
 
-proof fn has_every_source(links: Links, seen: Set<u32>, from: u32, to: u32) {
-  require seen.has(to) and every next in seen {
-    every each: u32 { links.count(each, next) == 0 or seen.has(each) }
+proof fn leads_no_lower(links: Links, levels: Levels, from: u32, to: u32) {
+  require links.never_descend(levels)
+  claim if links.leads(from, to) { levels.of(from) <= levels.of(to) }
+
+  holds_of_sources(links, to, end => levels.of(end) <= levels.of(to))
+}
+
+proof fn has_every_source(
+  links: Links,
+  levels: Levels,
+  band: Band,
+  seen: Set<u32>,
+  from: u32,
+  to: u32,
+) {
+  require links.never_descend(levels), levels.is_in(from, band), seen.has(to)
+  require every next in seen {
+    levels.is_in(next, band) and every each: u32 {
+      links.count(each, next) == 0 or seen.has(each) or not levels.is_in(each, band)
+    }
   }
 
   claim if links.leads(from, to) { seen.has(from) }
 
-  holds_of_sources(links, to, end => seen.has(end))
+  holds_of_sources(links, to, end => seen.has(end) or levels.of(end) < band.lowest)
 }
 
-proof fn has_every_target(links: Links, seen: Set<u32>, from: u32, to: u32) {
+proof fn has_every_target(links: Links, levels: Levels, band: Band, seen: Set<u32>, to: u32) {
+  require links.never_descend(levels), levels.is_in(to, band)
   require every each in seen {
-    every next: u32 { links.count(each, next) == 0 or seen.has(next) }
+    levels.is_in(each, band) and every next: u32 {
+      links.count(each, next) == 0 or seen.has(next) or not levels.is_in(next, band)
+    }
   }
 
   claim seen.has(to) or every end in seen { not links.leads(end, to) }
 
-  if not seen.has(to) { holds_of_sources(links, to, end => not seen.has(end)) }
+  if not seen.has(to) {
+    holds_of_sources(links, to, end => not seen.has(end) and levels.of(end) <= band.highest)
+  }
 }
 
 proof fn leads_through(links: Links, between: u32, to: u32) {

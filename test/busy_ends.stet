@@ -52,21 +52,10 @@ fn send_and_skip() {
   check(scene.kernel.resource_count() == 0, "nothing has leaked")
 }
 
-// The top is the outermost end, and what's sent on the bottom waits at the innermost.
-data Chain { top: Handle, bottom: Handle }
-
-fn chain(edit scene: Scene) -> Chain {
-  channels = List.filled_by(count, _ => scene.kernel.open_channel(scene.process, count))
-  for index in 1..count {
-    check(scene.send(channels[index - 1].0, channels[index].1) is none, "the chain grows")
-  }
-
-  Chain { top: channels[0].1, bottom: channels[count - 1].0 }
-}
-
 fn join_chains() {
   var scene = Scene()
-  (upper, lower) = (chain(edit scene), chain(edit scene))
+  (upper, lower) = (scene.chain(count), scene.chain(count))
+  for chain in [upper, lower] { scene.kernel.close(scene.process, chain.innermost) }
   for _ in 0..count {
     check(scene.send(upper.bottom, lower.top, :duplicate) is none, "there's no loop")
   }
@@ -74,8 +63,20 @@ fn join_chains() {
   check(scene.send(lower.bottom, upper.top) == looped, "they can't be joined both ways")
 }
 
+fn join_and_part_chains() {
+  var scene = Scene()
+  (upper, lower) = (scene.chain(count), scene.chain(count))
+  for _ in 0..count {
+    check(scene.send(upper.bottom, lower.top, :duplicate) is none, "there's no loop")
+    scene.kernel.skip(scene.process, upper.innermost)
+  }
+
+  check(scene.send(lower.bottom, upper.top) is none, "they can now be joined the other way")
+}
+
 fn main() {
   check_time("sending and passing on a busy end", 2s, send_and_pass_on)
   check_time("sending and skipping a busy end", 2s, send_and_skip)
   check_time("joining two chains", 2s, join_chains)
+  check_time("joining and parting two chains", 2s, join_and_part_chains)
 }

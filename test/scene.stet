@@ -1,4 +1,4 @@
-// What the scripts in this folder share.
+// What the scripts in this folder share, with bench/loops.stet.
 
 import handles { Handle, Kernel, Message, Process, Refusal, Transfer }
 import runtime
@@ -23,7 +23,22 @@ pub fn Scene.send(edit self, end: Handle, handle: Handle, transfer: Transfer = :
   none
 }
 
-// Runs some work, which has to take less CPU time than this. Waiting for a busy machine is left out.
+// The top is the outermost end, and what's sent on the bottom waits at the innermost.
+pub data Chain { top: Handle, bottom: Handle, innermost: Handle }
+
+pub fn Scene.chain(edit self, count: Int) -> Chain {
+  channels = List.filled_by(count, _ => @kernel.open_channel(@process, count))
+  for index in 1..count {
+    transfer: Transfer = if index < count - 1 { :move } else { :duplicate }
+    check(@send(channels[index - 1].0, channels[index].1, transfer) is none, "the chain grows")
+  }
+
+  (bottom, innermost) = channels[count - 1]
+  Chain { top: channels[0].1, bottom, innermost }
+}
+
+// Runs some work, which has to take less CPU time than this. Waiting for a busy machine is left
+// out.
 pub fn check_time<E>(what: Str, limit: Duration, work: fn() fails E) fails E {
   start = cpu_time()
   work()

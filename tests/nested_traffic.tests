@@ -1,7 +1,7 @@
 // Draws two large groups of nested ends, and traffic that sends ends of one into the other. The
 // work is counted in the test runner's steps, which are the same on every machine.
 
-import handles { Handle, Kernel, Process }
+import handles { Handle, Kernel, Process, Transfer }
 import random
 import runtime
 import ./helpers { message_of }
@@ -34,6 +34,29 @@ fn Traffic.open(edit self) -> Channel {
 fn Traffic.nest(edit self, outer: Channel, inner: Channel) {
   var message = message_of([(inner.far, :duplicate)])
   @kernel.send(@process, outer.near, edit message)
+}
+
+// Sends an end, which may come with a resource and with a new end that has another inside it.
+fn Traffic.send(edit self, destination: Channel, sent: Channel) {
+  var parts: List<(Handle, Transfer)> = [(sent.far, :duplicate)]
+  if @rng.below(2) == 0 { parts.push((@kernel.open(@process, "file"), :move)) }
+  if @rng.below(2) == 0 {
+    extra = @open()
+    @nest(extra, @open())
+    parts.push((extra.far, :move))
+  }
+
+  @rng.shuffle(edit parts)
+  var message = message_of(parts)
+  @kernel.send(@process, destination.near, edit message)
+}
+
+// Has two groups that are joined wait inside a longer chain, and then parts them.
+fn Traffic.bury(edit self) {
+  (destination, chain) = (@outer[0], List.filled_by(4 * @outer.size, _ => @open()))
+  for index in 1..chain.size { @nest(chain[index], chain[index - 1]) }
+  @nest(chain[0], destination)
+  @kernel.skip(@process, destination.far)
 }
 
 fn choose(edit rng: random.Rng, group: [Channel], choice: Choice) -> Channel {
@@ -69,22 +92,24 @@ fn steps_so_far() -> Int {
 }
 
 // Returns the steps that the traffic takes, once each group has this many ends.
-fn work(size: Int, outer: Plan, inner: Plan, is_taken: Bool, seed: Int) -> Int {
+fn work(size: Int, outer: Plan, inner: Plan, is_buried: Bool, is_taken: Bool, seed: Int) -> Int {
   var kernel = Kernel<Text>.new()
   process = kernel.spawn()
   var traffic = Traffic { kernel, process, rng: random.new(seed) }
   traffic.outer.push(traffic.open())
   traffic.inner.push(traffic.open())
+  if is_buried { traffic.nest(traffic.outer[0], traffic.inner[0]) }
   for _ in 1..size { traffic.grow(outer.shape, inner.shape) }
+  if is_buried { traffic.bury() }
 
   (router, start) = (traffic.open(), steps_so_far())
   for _ in 0..size {
     destination = choose(edit traffic.rng, traffic.outer, outer.choice)
     sent = choose(edit traffic.rng, traffic.inner, inner.choice)
     if traffic.rng.below(2) == 0 {
-      traffic.nest(destination, sent)
+      traffic.send(destination, sent)
     } else {
-      traffic.nest(router, sent)
+      traffic.send(router, sent)
       traffic.kernel.pass_on(process, router.far, destination.near)
     }
 
@@ -99,8 +124,10 @@ fn work(size: Int, outer: Plan, inner: Plan, is_taken: Bool, seed: Int) -> Int {
 test "calls that send ends one way take no longer among many ends than among few" (
   outer: Plan,
   inner: Plan,
+  is_buried: Bool,
   is_taken: Bool,
   seed: Int,
 ) {
-  expect work(600, outer, inner, is_taken, seed) < 30 * work(60, outer, inner, is_taken, seed)
+  expect work(600, outer, inner, is_buried, is_taken, seed)
+    < 30 * work(60, outer, inner, is_buried, is_taken, seed)
 }
