@@ -189,6 +189,15 @@ and inside what's carried. bench/loops.stet times the first two with those chain
   put the destination inside another end, or another end inside what's carried, and that other end
   has to have more than a few ends nested with it or to have been in a long search itself.
 
+`handles` takes time for each handle that the process holds now, however high their numbers are.
+
+## Memory
+
+Until it exits, a process keeps 24 bytes for each of the most handles that it has ever held at once,
+counting those of a delivery that was refused. Its table doubles as it grows, so up to twice that
+may be reserved. Only `handle_limit` bounds this, and by default that's 2^32 - 1. So give a limit to
+a process whose senders you don't trust, or a message of a million handles leaves it with 24 MB.
+
 ## What's proved
 
 **A delivery,** of any message, however its side table was written, even from a process to itself:
@@ -256,6 +265,8 @@ and inside what's carried. bench/loops.stet times the first two with those chain
 - `resource` returns the handle's own resource, exactly when the process holds the handle, it isn't
   an end, and it has the rights asked for. `handles` and `find_handle` give just what the process
   holds.
+- `handles` takes at most 8 steps, and 8 more for each handle that it lists, whatever the process
+  has held before. A step is roughly one turn of a loop.
 - Two kernels share no process or handle, unless their serial numbers overlap. Each kernel draws its
   id from 2^62 values, and gives its handles hidden serial numbers that count up from there.
 

@@ -18,23 +18,35 @@ Handle is Equal
 
 internal type Serial = Int where it > 0
 
-// In an open slot, link is the resource's id. A vacant one has the serial 0, and links to the next
-// vacant slot. A variant would say the same, but this takes only 16 bytes.
-type Slot { serial: Int, rights: Rights, link: u32 }
+// In an open slot, link is the resource's id. A vacant one links to the next vacant slot, and its
+// serial is 0 minus its depth, which is how many others were vacant when it was freed. A variant
+// would say the same, but this takes only 24 bytes.
+type Slot { serial: Int, rights: Rights, link: u32, span: Span }
+
+// The indexes around an open slot at which no other is open, so the next open one is at end. This
+// links the open slots in order, and lets a listing jump over the rest. A slot that's freed keeps
+// its span, which is right again when it's reused, since all that were freed after it go first.
+data Span { start: u32, end: u32 }
 
 // The handle numbered n is in slots[n - 1]. The chain of vacant slots ends at slots.size, which is
-// where the table grows.
-internal type HandleTable { internal readonly limit: u32, slots: List<Slot>, first_vacant: u32 }
-  claim @slots.size <= @limit
-  // The chain has every vacant slot, and no open one.
-  claim reaches_end(@slots, @first_vacant, @vacancies())
+// where the table grows. With no open slot, first_open is slots.size too.
+internal type HandleTable {
+  internal readonly limit: u32,
+  slots: List<Slot>,
+  vacancies: u32,
+  first_vacant: u32,
+  first_open: u32,
+}
+  claim @size() + @vacancies == @slots.size <= @limit
+  claim is_chain(@slots, @first_vacant, @vacancies)
+  claim have_right_spans(@slots, @first_open)
 
 internal fn HandleTable.new(limit: u32) -> HandleTable {
   claim result.limit == limit and result.size() == 0
   claim every handle: Handle { result.get(handle) is none }
   claim every id: Int { result.count_of(id) == 0 }
 
-  HandleTable { limit, slots: [], first_vacant: 0 }
+  HandleTable { limit, slots: [], vacancies: 0, first_vacant: 0, first_open: 0 }
 }
 
 // Returns the id of the handle's resource, if this table holds the handle.
@@ -45,8 +57,11 @@ internal fn HandleTable.get(self, handle: Handle) -> u32? {
 
 // The other claims are written in terms of get, so this says what it has to mean.
 internal proof fn HandleTable.get_matches_the_slot(self, handle: Handle, link: u32) {
-  slot = Slot { serial: handle.serial, rights: handle.rights, link }
-  claim (@get(handle) == link) == (@slots.get(handle.number - 1) == slot)
+  claim (@get(handle) == link)
+    == (@slots.get(handle.number - 1) is some(slot)
+      and slot.serial == handle.serial
+      and slot.rights == handle.rights
+      and slot.link == link)
 }
 
 internal fn HandleTable.find(self, number: u32) -> Handle? {
@@ -68,13 +83,15 @@ internal fn HandleTable.handles(self) -> List<Handle> {
 
   claim cost.steps() <= 8 * (1 + result.size)
 
-  var handles = List<Handle>()
-  for index in 0..@slots.size {
+  var handles = List<Handle>(), index = Int(@first_open)
+  while @slots.get(index) is some(slot) {
+    invariant index >= @slots.size or @slots[index].serial > 0
     invariant every handle: Handle {
       handles.has(handle) == (handle.number <= index and @get(handle) is not none)
     }
 
-    if @find(u32(index + 1)) is some(handle) { handles.push(handle) }
+    handles.push(Handle { number: u32(index + 1), rights: slot.rights, serial: slot.serial })
+    index = slot.span.end
   }
 
   handles
@@ -96,7 +113,7 @@ internal fn HandleTable.insert(
   if @first_vacant == @limit { return none }
   handle = Handle { number: @first_vacant + 1, rights, serial }
   if @first_vacant == @slots.size {
-    @slots.push(open_slot(handle, resource))
+    @slots.push(new_slot(handle, resource))
     @first_vacant += 1
   } else {
     @restore(handle, resource)
@@ -123,10 +140,12 @@ internal fn HandleTable.remove(edit self, handle: Handle) -> u32 {
   claim (old self).adds(self, handle, result) and @slots.size == old @slots.size
 
   index = handle.number - 1
-  proof open_slot_is_off_chain(@slots, @first_vacant, @vacancies(), index)
-  slot = replace(edit @slots[index], vacant_slot(@first_vacant))
+  Slot { link, span, .. } = @slots[index]
+  @slots[index] = Slot { serial: -Int(@vacancies), rights: no_rights, link: @first_vacant, span }
+  @vacancies += 1
   @first_vacant = index
-  slot.link
+  set_neighbors(edit @slots, edit @first_open, span, lower_end: span.end, upper_start: span.start)
+  link
 }
 
 // Undoes the latest change, which has to be this handle's removal.
@@ -134,41 +153,48 @@ internal fn HandleTable.restore(edit self, handle: Handle, resource: u32) {
   proved require @can_restore(handle)
   claim @adds(old self, handle, resource) and @slots.size == old @slots.size
 
-  slot = open_slot(handle, resource)
-  spec next = @slots[@first_vacant].link
-  proof earlier_slot_is_off_chain(@slots, next, @vacancies() - 1, @first_vacant, @vacancies())
-  @first_vacant = replace(edit @slots[@first_vacant], slot).link
+  index = @first_vacant
+  Slot { link, span, .. } = @slots[index]
+  @slots[index] = open_slot(handle, resource, span)
+  @vacancies -= 1
+  @first_vacant = link
+  set_neighbors(edit @slots, edit @first_open, span, lower_end: index, upper_start: handle.number)
 }
 
-// Returns how many more handles would fit, but counts no further than wanted.
-internal fn HandleTable.room_up_to(self, wanted: Size) -> Size {
-  claim result == min(wanted, @limit - @size())
+// Changes the spans of the two open slots that lie just outside this one.
+inline fn set_neighbors(
+  edit slots: [Slot],
+  edit first_open: u32,
+  span: Span,
+  lower_end: u32,
+  upper_start: u32,
+) {
+  if span.start > 0 { slots[span.start - 1].span.end = lower_end } else { first_open = lower_end }
+  if span.end < slots.size { slots[span.end].span.start = upper_start }
+}
 
-  var room = @limit - @slots.size, index = @first_vacant
-  while room < wanted and index < @slots.size {
-    invariant reaches_end(@slots, index, @limit - @size() - room)
+// Returns how many more handles would fit.
+internal fn HandleTable.room(self) -> Size {
+  claim result == @limit - @size()
 
-    room += 1
-    index = @slots[index].link
-  }
-
-  min(room, wanted)
+  @limit - @slots.size + @vacancies
 }
 
 internal fn HandleTable.slot_count(self) -> Size { @slots.size }
 
-fn vacant_slot(next: u32) -> Slot { Slot { serial: 0, rights: no_rights, link: next } }
+fn open_slot(handle: Handle, resource: u32, span: Span) -> Slot {
+  Slot { serial: handle.serial, rights: handle.rights, link: resource, span }
+}
 
-fn open_slot(handle: Handle, resource: u32) -> Slot {
-  Slot { serial: handle.serial, rights: handle.rights, link: resource }
+// The table only grows when it has no vacant slot, so a new one's span has just itself.
+fn new_slot(handle: Handle, resource: u32) -> Slot {
+  open_slot(handle, resource, Span { start: handle.number - 1, end: handle.number })
 }
 
 // The claims above are written in terms of these definitions, which are never compiled.
 
 // How many handles the table holds.
 internal spec fn HandleTable.size(self) -> Int { @slots.count(slot => slot.serial > 0) }
-
-spec fn HandleTable.vacancies(self) -> Int { @slots.size - @size() }
 
 // How many handles name this resource.
 internal spec fn HandleTable.count_of(self, id: Int) -> Int {
@@ -195,13 +221,31 @@ spec fn HandleTable.fills_next_slot(
   resource: u32,
 ) -> Bool {
   index = handle.number - 1
-  slot = open_slot(handle, resource)
-  index == other.first_vacant
-    and if index >= other.slots.size {
-      @slots == other.slots + [slot] and @first_vacant == @slots.size
+  if index != other.first_vacant { return false }
+  vacant = other.slots.get(index)
+    else return @slots == other.slots + [new_slot(handle, resource)]
+      and @first_vacant == @slots.size
+      and @first_open == other.first_open
+
+  Span { start, end } = vacant.span
+  @slots.size == other.slots.size
+    and vacant.link == @first_vacant
+    and (if start > 0 {
+      @first_open == other.first_open
     } else {
-      @slots == other.slots.with_item_at(index, slot)
-        and other.slots[index] == vacant_slot(@first_vacant)
+      @first_open == index and other.first_open == end
+    })
+    and every at, was in other.slots {
+      now = @slots[at]
+      if at == index {
+        now == open_slot(handle, resource, was.span)
+      } else if at == start - 1 {
+        now.span.end == index and was == Slot { ..now, span: Span { ..now.span, end } }
+      } else if at == end {
+        now.span.start == index + 1 and was == Slot { ..now, span: Span { ..now.span, start } }
+      } else {
+        now == was
+      }
     }
 }
 
@@ -220,47 +264,52 @@ internal spec fn HandleTable.is_new_after(self, slot_count: Int, serial: Int) ->
     and every index, slot in @slots { index < slot_count or slot.serial >= serial }
 }
 
-// Whether the links from this index pass just this many slots, all vacant, before they end.
-spec fn reaches_end(slots: [Slot], index: Int, steps: Int) -> Bool {
-  decreases max(steps, 0)
-
-  if steps <= 0 { return steps == 0 and index == slots.size }
-  0 <= index < slots.size
-    and slots[index].serial == 0
-    and slots[index].rights == no_rights
-    and reaches_end(slots, slots[index].link, steps - 1)
+// Whether the chain from this index has every vacant slot, the one that was freed last first.
+spec fn is_chain(slots: [Slot], first: Int, vacancies: Int) -> Bool {
+  has_depth(slots, first, vacancies - 1)
+    and (every slot in slots {
+      if slot.serial <= 0 {
+        slot.rights == no_rights
+          and -slot.serial < vacancies
+          and has_depth(slots, slot.link, -slot.serial - 1)
+      }
+    })
+    and every j in 0..slots.size {
+      every i in 0..j { slots[i].serial > 0 or slots[i].serial != slots[j].serial }
+    }
 }
 
-// Writing to an open slot leaves the chain as it is.
-proof fn open_slot_is_off_chain(slots: [Slot], index: Int, steps: Int, open: Int) {
-  require reaches_end(slots, index, steps), 0 <= open < slots.size, slots[open].serial > 0
-  claim every slot: Slot { reaches_end(slots.with_item_at(open, slot), index, steps) }
-  decreases max(steps, 0)
-
-  if steps > 0 {
-    open_slot_is_off_chain(slots, slots[index].link, steps - 1, open)
-  }
+// Whether a vacant slot with this depth is at the index. The chain's end has the depth -1.
+spec fn has_depth(slots: [Slot], index: Int, depth: Int) -> Bool {
+  if depth < 0 { return depth == -1 and index == slots.size }
+  0 <= index < slots.size and slots[index].serial == -depth
 }
 
-// So does writing to a slot that's further from the end, since the chain can't come back to it.
-proof fn earlier_slot_is_off_chain(slots: [Slot], index: Int, steps: Int, earlier: Int, more: Int) {
-  require reaches_end(slots, index, steps), reaches_end(slots, earlier, more)
-  require 0 <= earlier < slots.size, steps < more
-  claim every slot: Slot { reaches_end(slots.with_item_at(earlier, slot), index, steps) }
-  decreases max(steps, 0)
-
-  if index == earlier { chain_has_one_length(slots, index, steps, more) }
-  if steps > 0 {
-    earlier_slot_is_off_chain(slots, slots[index].link, steps - 1, earlier, more)
-  }
+// Whether one slot is vacant, and will still be when the other is next open.
+spec fn is_vacant_for(slot: Slot, other: Slot) -> Bool {
+  slot.serial <= 0 and (other.serial > 0 or other.serial < slot.serial)
 }
 
-proof fn chain_has_one_length(slots: [Slot], index: Int, a: Int, b: Int) {
-  require reaches_end(slots, index, a), reaches_end(slots, index, b)
-  claim a == b
-  decreases max(a, 0)
+spec fn have_right_spans(slots: [Slot], first_open: Int) -> Bool {
+  first_open <= slots.size
+    and (every at, slot in slots {
+      if at <= first_open { (slot.serial > 0) == (at == first_open) }
+    })
+    and every index in 0..slots.size { has_right_span(slots, index) }
+}
 
-  if a > 0 and b > 0 { chain_has_one_length(slots, slots[index].link, a - 1, b - 1) }
+// Whether a slot's span takes in just the slots on each side of it that are vacant for it.
+spec fn has_right_span(slots: [Slot], index: Int) -> Bool {
+  require 0 <= index < slots.size
+
+  slot = slots[index]
+  Span { start, end } = slot.span
+  start <= index < end <= slots.size
+    and (start == 0 or not is_vacant_for(slots[start - 1], slot))
+    and (end == slots.size or not is_vacant_for(slots[end], slot))
+    and every at, other in slots {
+      if start <= at < end and at != index { is_vacant_for(other, slot) }
+    }
 }
 
 internal proof fn HandleTable.counts_its_handles(self) {

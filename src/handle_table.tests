@@ -63,3 +63,27 @@ test "undoing changes in reverse leaves the table as it was" (
 
   expect handles == before
 }
+
+test "a listing has just the handles that are held, and the number freed last is reused first" (
+  steps: List<Step>,
+) {
+  var handles = HandleTable.new(100), held = List<Handle>(), freed = List<u32>()
+
+  // Each step is taken twice, so that runs of vacant slots get longer.
+  for index, step in List.filled(12, Step.insert) + steps.flat_map(step => [step, step]) {
+    match step {
+      :insert => if handles.insert(0, all_rights, 1 + index) is some(handle) {
+        expect handle.number == (freed.pop() else u32(held.size + 1))
+        held.push(handle)
+      }
+      :remove(pick) => if not held.is_empty() {
+        handle = held.remove(pick % held.size)
+        _ = handles.remove(handle)
+        freed.push(handle.number)
+      }
+    }
+
+    expect handles.handles() == held.sorted_by(handle => handle.number)
+    expect handles.room() == 100 - held.size
+  }
+}

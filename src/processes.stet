@@ -109,11 +109,11 @@ internal fn Processes.handles(self, process: Process) -> List<Handle> {
 
 internal fn Processes.slot_count(self, process: Process) -> Size { @table_of(process).slot_count() }
 
-internal fn Processes.room_up_to(self, process: Process, wanted: Size) -> Size {
+internal fn Processes.room_left(self, process: Process) -> Size {
   proved require @is_running(process)
-  claim result == min(wanted, @room(process))
+  claim result == @room(process)
 
-  @table_of(process).room_up_to(wanted)
+  @table_of(process).room()
 }
 
 // Returns none if the table is full.
