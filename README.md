@@ -193,10 +193,16 @@ and inside what's carried. bench/loops.stet times the first two with those chain
 
 ## Memory
 
+An end's memory follows what waits there now. A message takes about 80 bytes, beside its own bytes
+and side table. A queue doubles as it grows, and gives back its spare room once three quarters of
+its messages have gone. An empty one keeps about 5 KB at most.
+
 Until it exits, a process keeps 24 bytes for each of the most handles that it has ever held at once,
 counting those of a delivery that was refused. Its table doubles as it grows, so up to twice that
 may be reserved. Only `handle_limit` bounds this, and by default that's 2^32 - 1. So give a limit to
 a process whose senders you don't trust, or a message of a million handles leaves it with 24 MB.
+
+A kernel keeps the room in its own tables for the most resources that have been open at once.
 
 ## What's proved
 
@@ -315,6 +321,8 @@ stay open in their own kernel.
   message's end take none.
 - Chains of 100,000 nested ends, and a queue of a million messages, are built and closed in a second
   or two. A message of 200 MB is passed on 200,000 times without being copied.
+- An end's memory follows what waits there, and where it waits. A backlog of a million that's passed
+  along 20 channels takes about 170 MB.
 - A send, a receive or a `pass_on` isn't slowed down by the length of the queues that the message
   leaves or joins. Ends that are sent one way, from one group of nested ends into another, take
   about as long each however large the groups are (see Speed).

@@ -4,6 +4,7 @@ pub module
 
 import ./message { Message }
 import ./nesting { Nesting }
+import ./peak { Peak }
 import ./refusal { Refusal }
 
 // How many messages can wait at each end of a channel.
@@ -29,7 +30,12 @@ internal fn Waiting.into_parts(take self) -> (Message, List<u32>) {
 }
 
 // An end's peer is the other end of its channel, for as long as that's open.
-type End { capacity: Capacity, peer: u32?, queue: Deque<Waiting> = Deque() }
+type End {
+  capacity: Capacity,
+  peer: u32?,
+  queue: Deque<Waiting> = Deque(),
+  peak: Peak = Peak.new(),
+}
 
 internal type Channels { ends: Map<u32, End>, nesting: Nesting }
   claim @are_paired() and @nesting_agrees()
@@ -144,7 +150,7 @@ internal fn Channels.pop(edit self, end: u32) -> Waiting? {
 
   claim @nests_no_more_than(old self)
 
-  waiting = try @ends[end].queue.pop_front()
+  waiting = try @ends[end].pop()
   for index, id in waiting.ids {
     invariant links_more(old @nesting, @nesting, @ends, end, waiting.ids[..index])
     invariant @nesting.nests_no_more_than(old @nesting)
@@ -152,6 +158,12 @@ internal fn Channels.pop(edit self, end: u32) -> Waiting? {
     if @ends.has(id) { @nesting.remove(end, id) }
   }
 
+  waiting
+}
+
+fn End.pop(edit self) -> Waiting? {
+  waiting = try @queue.pop_front()
+  if @peak.note_removal(@queue.size) { @queue.shrink_to_fit() }
   waiting
 }
 

@@ -9,6 +9,7 @@
 part nesting_paths
 
 import ./levels { Band, Levels }
+import ./peak { Peak }
 
 // A search that takes no more turns than this costs too little to be worth changing any levels.
 const short_search = 16
@@ -16,10 +17,14 @@ const short_search = 16
 // How many of those turns one walk gets to itself, if its ends are the better ones to move.
 const head_start = 8
 
-// For each end, the ends that it's linked to, and by how many handles.
-type Links { by_end: Map<u32, Map<u32, Size>> = Map() }
+// The ends that one end is linked to, and by how many handles.
+type Targets { counts: Map<u32, Size> = Map(), peak: Peak = Peak.new() }
+
+type Links { by_end: Map<u32, Targets> = Map() }
   claim every from: u32 {
-    every to: u32 { @by_end.get(from) is none or @by_end[from].get(to) != 0 }
+    every to: u32 {
+      @by_end.get(from) is none or @by_end[from].counts.get(to) != 0
+    }
   }
 
 // A handle to an inner end that waits at an outer end is a link each way between them.
@@ -192,28 +197,34 @@ fn Nesting.band_between(self, outer: u32, ids: [u32]) -> Band {
 fn Links.has_any(self, from: u32) -> Bool { @by_end.has(from) }
 
 fn Links.has(self, from: u32, to: u32) -> Bool {
-  @by_end.get(from) is some(counts) and counts.has(to)
+  @by_end.get(from) is some(targets) and targets.counts.has(to)
 }
 
 fn Links.add(edit self, from: u32, to: u32) {
   claim @adds(old self, from, to)
 
-  @by_end.get_or_insert(from, Map()).get_or_insert(to, 0) += 1
+  @by_end.get_or_insert(from, Targets {}).counts.get_or_insert(to, 0) += 1
 }
 
 fn Links.remove(edit self, from: u32, to: u32) {
   proved require @count(from, to) > 0
   claim (old self).adds(self, from, to)
 
-  edit counts = @by_end[from]
-  counts[to] -= 1
-  if counts[to] == 0 { counts.swap_remove(to) }
-  if counts.is_empty() { @by_end.swap_remove(from) }
+  edit targets = @by_end[from]
+  targets.counts[to] -= 1
+  if targets.counts[to] > 0 { return }
+
+  targets.counts.swap_remove(to)
+  if targets.counts.is_empty() {
+    @by_end.swap_remove(from)
+  } else if targets.peak.note_removal(targets.counts.size) {
+    targets.counts.shrink_to_fit()
+  }
 }
 
 // Returns the end that from's link at this position leads to, or none after its last link.
 fn Links.target(self, from: u32, position: Size) -> u32? {
-  counts = try @by_end.get(from)
+  Targets { counts, .. } = try @by_end.get(from)
   if position < counts.size { counts.key_at(position) } else { none }
 }
 
@@ -270,7 +281,7 @@ internal spec fn Nesting.adds(self, other: Nesting, outer: u32, inner: u32) -> B
 }
 
 spec fn Links.count(self, from: u32, to: u32) -> Int {
-  if @by_end.get(from) is some(counts) { counts.get(to) else 0 } else { 0 }
+  if @by_end.get(from) is some(targets) { targets.counts.get(to) else 0 } else { 0 }
 }
 
 spec fn Links.adds(self, other: Links, from: u32, to: u32) -> Bool {
@@ -328,9 +339,10 @@ spec fn Walk.has_followed(self, links: Links, levels: Levels, band: Band) -> Boo
         links.count(@seen.key_at(index), to) == 0 or @seen.has(to) or not levels.is_in(to, band)
       }
     })
-    and if @finished < @seen.size and links.by_end.get(@seen.key_at(@finished)) is some(counts) {
-      every position in 0..min(@followed, counts.size) {
-        @seen.has(counts.key_at(position)) or not levels.is_in(counts.key_at(position), band)
-      }
-    }
+    and if @finished < @seen.size
+        and links.by_end.get(@seen.key_at(@finished)) is some(Targets { counts, .. }) {
+          every position in 0..min(@followed, counts.size) {
+            @seen.has(counts.key_at(position)) or not levels.is_in(counts.key_at(position), band)
+          }
+        }
 }

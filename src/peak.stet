@@ -1,0 +1,20 @@
+// Says when a collection that's emptying should give back its spare memory.
+
+// One that has never had more items than this keeps its memory, so a short queue needn't allocate.
+const few_items = 32
+
+// The most items that a collection has had since it was last shrunk.
+internal type Peak { size: Size = 0 }
+
+internal fn Peak.new() -> Peak { Peak {} }
+
+// Notes that an item has been removed, which leaves so many, and returns whether to shrink. That
+// waits until three quarters have gone, so that it only moves one item for every three removed.
+internal fn Peak.note_removal(edit self, left: Size) -> Bool {
+  claim never panics
+
+  @size = max(@size, left)
+  if @size <= few_items or left > @size / 4 { return false }
+  @size = left
+  true
+}
