@@ -3,7 +3,7 @@
 pub module
 
 import ./message { Message }
-import ./nesting { Nesting }
+import ./nesting { Nesting, Search }
 import ./peak { Peak }
 import ./refusal { Refusal }
 
@@ -97,21 +97,22 @@ internal fn Channels.destination(self, end: u32) -> u32 fails Refusal {
   peer
 }
 
-// Returns the index of the first of these resources that would make a loop if it waited at end.
-internal fn Channels.find_loop(self, end: u32, ids: [u32]) -> Size? {
+// Finds the index of the first of these resources that would make a loop if it waited at end.
+internal fn Channels.find_loop(self, end: u32, ids: [u32]) -> Search {
   proved require @has(end)
-  claim if result is some(index) { index < ids.size and @encloses(ids[index], end) }
-  claim every id in ids[..result else ids.size] { not @encloses(id, end) }
+  claim if result.first_loop is some(index) { index < ids.size and @encloses(ids[index], end) }
+  claim every id in ids[..result.first_loop else ids.size] { not @encloses(id, end) }
 
-  if ids.any(id => @has(id)) { @nesting.find_loop(end, ids) } else { none }
+  if ids.any(id => @has(id)) { @nesting.find_loop(end, ids) } else { Search {} }
 }
 
-internal fn Channels.push(edit self, end: u32, take waiting: Waiting) {
+// Puts a message last in an end's queue, after this search has found no loop.
+internal fn Channels.push(edit self, end: u32, take waiting: Waiting, search: Search) {
   proved require @has(end) and every id in waiting.ids { not @encloses(id, end) }
   claim @pushes(old self, end, waiting)
 
   inner_ends = waiting.ids.filter(id => @ends.has(id))
-  @nesting.order_levels(end, inner_ends)
+  if not inner_ends.is_empty() { @nesting.order_levels(end, inner_ends, search.was_long) }
   for index, id in inner_ends {
     invariant every each in inner_ends {
       not @nesting.encloses(each, end) and @nesting.levels.are_in_order(end, each)
@@ -150,7 +151,7 @@ internal fn Channels.pop(edit self, end: u32) -> Waiting? {
 
   claim @nests_no_more_than(old self)
 
-  waiting = try @ends[end].pop()
+  waiting = try @ends[end].queue.pop_front()
   for index, id in waiting.ids {
     invariant links_more(old @nesting, @nesting, @ends, end, waiting.ids[..index])
     invariant @nesting.nests_no_more_than(old @nesting)
@@ -158,13 +159,20 @@ internal fn Channels.pop(edit self, end: u32) -> Waiting? {
     if @ends.has(id) { @nesting.remove(end, id) }
   }
 
+  @note_removal(end)
   waiting
 }
 
-fn End.pop(edit self) -> Waiting? {
-  waiting = try @queue.pop_front()
-  if @peak.note_removal(@queue.size) { @queue.shrink_to_fit() }
-  waiting
+// Gives back a queue's spare memory, if most of its messages have now gone.
+fn Channels.note_removal(edit self, end: u32) {
+  proved require @has(end)
+  claim never panics
+  claim @has_same_messages(old self)
+    and @has_same_ends(old self)
+    and identical(@nesting, old @nesting)
+
+  edit source = @ends[end]
+  if source.peak.note_removal(source.queue.size) { source.queue.shrink_to_fit() }
 }
 
 // Removes an end that waits nowhere, and has no messages. Its peer forgets it, since the id will be

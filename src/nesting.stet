@@ -14,7 +14,7 @@ import ./peak { Peak }
 // A search that takes no more turns than this costs too little to be worth changing any levels.
 const short_search = 16
 
-// How many of those turns one walk gets to itself, if its ends are the better ones to move.
+// How many turns one walk gets to itself, if its ends are the better ones to move.
 const head_start = 8
 
 // The ends that one end is linked to, and by how many handles.
@@ -31,6 +31,9 @@ type Links { by_end: Map<u32, Targets> = Map() }
 internal type Nesting { inward: Links, outward: Links, internal readonly levels: Levels }
   claim are_mirrored(@inward, @outward) and @inward.has_no_loop()
   claim @inward.never_descend(@levels)
+
+// What a search for a loop found, and whether it took long enough that it shouldn't be repeated.
+internal data Search { first_loop: Size? = none, was_long: Bool = false }
 
 internal fn Nesting.new() -> Nesting {
   claim every outer: u32 {
@@ -70,12 +73,13 @@ fn Nesting.reset_if_unlinked(edit self, end: u32) {
   @levels.set(end, 0)
 }
 
-// Readies these ends to wait at outer. If that takes a change of levels, or if find_loop had a long
-// search, it lowers outer and the ends around it or raises those inside, whichever it finds first.
-internal fn Nesting.order_levels(edit self, outer: u32, ends: [u32]) {
+// Readies these ends to wait at outer, on higher levels than it if their search was long. It lowers
+// outer and the ends around it, or else raises those inside, whichever it finds first.
+internal fn Nesting.order_levels(edit self, outer: u32, ends: [u32], was_long: Bool) {
   proved require every end in ends { not @encloses(end, outer) }
   claim @has_same_links(old self) and every end in ends { @levels.are_in_order(outer, end) }
 
+  gap = Int(was_long)
   var up = Walk {}, down = Walk {}, band = Band.at(@levels.of(outer))
   for index, end in ends {
     invariant band.lowest <= band.highest == @levels.of(outer)
@@ -85,7 +89,7 @@ internal fn Nesting.order_levels(edit self, outer: u32, ends: [u32]) {
       down.seen.has(each) or @levels.are_in_order(outer, each)
     }
 
-    if @levels.are_in_order(outer, end) and not @could_loop(outer, end) { continue }
+    if @levels.of(end) >= band.highest + gap { continue }
     down.visit(end)
     band.lowest = min(band.lowest, @levels.of(end))
   }
@@ -109,7 +113,6 @@ internal fn Nesting.order_levels(edit self, outer: u32, ends: [u32]) {
   }
 
   proof leads_to_itself(@inward, outer)
-  gap = Int(turns > short_search)
   if down.is_done() {
     @levels.set_all(down.seen, band.highest + gap)
   } else {
@@ -117,16 +120,16 @@ internal fn Nesting.order_levels(edit self, outer: u32, ends: [u32]) {
   }
 }
 
-// Returns the index of the first of these ids that would make a loop if it waited at outer.
+// Finds the index of the first of these ids that would make a loop if it waited at outer.
 //
 // Either the ends that outer waits in, or those that wait in the ids, would give the answer, and
 // either could be a long chain. So two walks take turns, and the one that ends first decides.
-internal fn Nesting.find_loop(self, outer: u32, ids: [u32]) -> Size? {
-  claim if result is some(index) { index < ids.size and @encloses(ids[index], outer) }
-  claim every id in ids[..result else ids.size] { not @encloses(id, outer) }
+internal fn Nesting.find_loop(self, outer: u32, ids: [u32]) -> Search {
+  claim if result.first_loop is some(index) { index < ids.size and @encloses(ids[index], outer) }
+  claim every id in ids[..result.first_loop else ids.size] { not @encloses(id, outer) }
 
-  band = @band_between(outer, ids)
-  var up = Walk {}, down = Walk {}
+  band = @band_to_search(outer, ids) else return Search {}
+  var up = Walk {}, down = Walk {}, turns = 0
   up.visit(outer)
   proof leads_to_itself(@inward, outer)
   for index, id in ids {
@@ -145,6 +148,7 @@ internal fn Nesting.find_loop(self, outer: u32, ids: [u32]) -> Size? {
       invariant down.seen.has(id)
       invariant @encloses(id, outer) or every end in down.seen { not @encloses(end, outer) }
 
+      turns += 1
       up.step(@outward, @levels, band)
       down.step(@inward, @levels, band)
       proof leads_on(@inward, outer)
@@ -157,10 +161,10 @@ internal fn Nesting.find_loop(self, outer: u32, ids: [u32]) -> Size? {
     }
 
     is_loop = if up.is_done() { up.seen.has(id) } else { down.seen.has(outer) }
-    if is_loop { return index }
+    if is_loop { return Search { first_loop: index } }
   }
 
-  none
+  Search { was_long: turns > short_search }
 }
 
 // Returns false if it takes no search to see that inner could wait at outer without a loop.
@@ -179,19 +183,19 @@ fn Nesting.could_loop(self, outer: u32, inner: u32) -> Bool {
     and not @inward.has(outer, inner)
 }
 
-// Returns the levels that a loop could pass through, if these ids waited at outer.
-fn Nesting.band_between(self, outer: u32, ids: [u32]) -> Band {
-  claim result.lowest <= result.highest == @levels.of(outer)
+// Returns the levels that a loop could pass through if these ids waited at outer, if there are any.
+fn Nesting.band_to_search(self, outer: u32, ids: [u32]) -> Band? {
+  claim if result is some(band) { band.lowest <= band.highest == @levels.of(outer) }
   claim every id in ids {
-    result.lowest <= @levels.of(id) or not @could_loop(outer, id)
+    if @could_loop(outer, id) { result is some(band) and band.lowest <= @levels.of(id) }
   }
 
-  var band = Band.at(@levels.of(outer))
+  var lowest: Int? = none
   for id in ids {
-    if @levels.of(id) < band.lowest and @could_loop(outer, id) { band.lowest = @levels.of(id) }
+    if @could_loop(outer, id) { lowest = min(@levels.of(id), lowest else Int.max_value()) }
   }
 
-  band
+  Band { lowest: try lowest, highest: @levels.of(outer) }
 }
 
 fn Links.has_any(self, from: u32) -> Bool { @by_end.has(from) }

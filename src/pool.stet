@@ -1,6 +1,7 @@
 // The open resources, which are the caller's own and the ends of channels.
 
 import ./channels { Capacity, Channels, Waiting }
+import ./nesting { Search }
 import ./slab { Slab }
 
 // What an end holds is in the pool's channels, so that it takes no room in an ordinary resource.
@@ -145,12 +146,12 @@ fn close_end(edit channels: Channels, end: u32, edit orphans: List<u32>) {
 }
 
 // Puts a message last in an end's queue. Its handles have to be counted already.
-internal fn Pool.enqueue(edit self, end: u32, take waiting: Waiting) {
+internal fn Pool.enqueue(edit self, end: u32, take waiting: Waiting, search: Search) {
   proved require @channels.has(end) and every id in waiting.ids { not @channels.encloses(id, end) }
   proved require every id: Int { @count_of(id) >= waiting.count_of(id) }
   claim @channels.pushes(old @channels, end, waiting) and identical(@slab, old @slab)
 
-  @channels.push(end, waiting)
+  @channels.push(end, waiting, search)
 }
 
 // Removes an end's oldest message. The caller has to give out or release each of its handles.
