@@ -14,7 +14,8 @@ None.
 5. A handle in a field that the receiver doesn't know never reaches it.
 6. Nothing leaks: a resource is open exactly while a process holds it, or it waits, however deeply,
    at an end that a process holds. Once every process has exited, nothing is open. The handles left
-   in a message are closed when it's discarded, however it ends.
+   in a message are closed when it's discarded, however it ends. A program that could drop a message
+   without discarding it, other than by a panic, doesn't compile.
 7. A process, a handle or a received message of one kernel never acts on another.
 8. A channel's messages are received in the order sent, each once at most, with just the resources
    and rights that were sent. Rules 2 to 5 hold for them as they do for a direct delivery. A message

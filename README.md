@@ -97,6 +97,44 @@ fn main() {
 the reply brings report.txt
 ```
 
+## Serving requests that may panic
+
+**A panic doesn't discard a message,** even inside `consume`. If the code that panics owns a
+`Received`, and the kernel outlives it, that message's handles stay open in the receiver until you
+close them or it exits. A client whose reply end is among them is never told that it's closed.
+
+So receive and discard a request outside its isolation, and only lend it to the code that may panic.
+Here `Host` holds the kernel that the tasks share. demo/isolated.stet has the whole program.
+
+```stet
+shared port Shared = Host { next_request, reply, discard }
+
+fn Host.next_request(edit self) -> Received fails Refusal {
+  @kernel.receive(@server, @requests, anywhere)
+}
+
+fn Host.reply(edit self, to: Handle, take reply: Message) fails Refusal {
+  @kernel.send(@server, to, edit reply)
+}
+
+fn Host.discard(edit self, take request: Received) { @kernel.discard(request) }
+
+// The isolated code only borrows the request, so a panic there can't lose it.
+fn serve(answer: concurrent fn(Received) fails Refusal) {
+  request = Shared.next_request()
+  tasks.isolated(() => answer(request)) catch why { Log.line("a request failed: {why}") }
+  Shared.discard(request)
+}
+```
+
+- After a panic, the request's reply end closes, and the client's `receive` is refused as `:closed`.
+  Leaving out the `discard` still doesn't compile.
+- Only the message's own handles are closed. Any that `answer` has opened or received stay open.
+- `answer` can read or slice the request, but can't take a handle out. To keep one, deliver a slice
+  to the server itself.
+- Keep a request's code out of `Host`'s methods, since a panic in one that edits ends the program.
+  And don't put `serve` itself under a limit that can stop it, since it would lose the message too.
+
 ## The calls
 
 | Call | What it does |
@@ -298,7 +336,7 @@ A kernel keeps the room in its own tables for the most resources that have been 
   rules about any other call hold if it doesn't panic.
 
 The compiler refuses a program that copies a `Kernel`, or could drop a `Received` without discarding
-it, other than by a panic. Inside the package, it lets only `discard` call the helper that ends one.
+it, other than by a panic (see Serving requests that may panic). Inside the package, it lets only `discard` call the helper that ends one.
 
 ## What's checked at run time
 
@@ -316,6 +354,8 @@ stay open in their own kernel.
 - Which reason and offset a `Refusal` has, other than for a delivery's bad slot, a send's loop, or a
   `pass_on` whose two ends may be used.
 - `send`, `pass_on` and their search for a loop end, and don't panic.
+- The `serve` above discards each request, whether its code returns, fails, panics or is canceled,
+  with several running at once.
 - The 32 rights are all different.
 - A million handles take linear time, and so do a million arrays that overlap. Slots past a
   message's end take none.

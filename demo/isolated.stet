@@ -25,14 +25,11 @@ fn Host.reply(edit self, to: Handle, take reply: Message) fails Refusal {
 
 fn Host.discard(edit self, take request: Received) { @kernel.discard(request) }
 
+// The isolated code only borrows the request, so a panic there can't lose it.
 fn serve(answer: concurrent fn(Received) fails Refusal) {
-  tasks.isolated(() => {
-    request = Shared.next_request()
-    answer(request) catch refusal { Log.line("a request failed: {refusal}") }
-    Shared.discard(request)
-  }) catch why {
-    Log.line("a request failed: {why}")
-  }
+  request = Shared.next_request()
+  tasks.isolated(() => answer(request)) catch why { Log.line("a request failed: {why}") }
+  Shared.discard(request)
 }
 
 // A request has the end to reply on, a file, and then a name. This has a bug if the name is empty.

@@ -21,6 +21,19 @@ test "a request that panics leaves nothing open, and its client is told" {
   }
 }
 
+test "a panic in code that owns a request leaves its handles open" with Shared = Host.new() {
+  sim.allow_panics(1)
+  replies = Shared.ask("")
+  expect tasks.isolated(() => {
+    request = Shared.next_request()
+    reply_with_initial(request) catch _ {}
+    Shared.discard(request)
+  }) fails tasks.StopReport { reason: :panic, .. }
+
+  expect Shared.census().server.size == 3
+  expect Shared.read_reply(replies) fails Refusal { reason: :empty, offset: none }
+}
+
 type Ending = returns | is_refused | panics | is_canceled
 
 // What the code for one request does. Other requests run while it pauses.

@@ -9,6 +9,7 @@ trap 'rm -f "$file"' EXIT
 check() {
   cat > "$file" <<END
 import handles { Kernel, Message, anywhere }
+import tasks
 
 fn main() {
   var kernel = Kernel<Int>.new(), message = Message {}
@@ -28,4 +29,5 @@ expect() {
 
 expect 'kernel.discard(received)' 'check: passed'
 expect '_ = received.bytes.size' 'error: not-finished'
+expect '_ = tasks.isolated(() => received.bytes.size) catch _ { 0 }' 'error: not-finished'
 expect 'var twin = copy kernel; twin.discard(received)' "can't be copied"
