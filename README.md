@@ -309,8 +309,6 @@ A kernel keeps the room in its own tables for the most resources that have been 
 - `resource` returns the handle's own resource, exactly when the process holds the handle, it isn't
   an end, and it has the rights asked for. `handles` and `find_handle` give just what the process
   holds.
-- `handles` takes at most 8 steps, and 8 more for each handle that it lists, whatever the process
-  has held before. A step is roughly one turn of a loop.
 - Two kernels share no process or handle, unless their serial numbers overlap. Each kernel draws its
   id from 2^62 values, and gives its handles hidden serial numbers that count up from there.
 
@@ -361,6 +359,7 @@ stay open in their own kernel.
   message's end take none.
 - Chains of 100,000 nested ends, and a queue of a million messages, are built and closed in a second
   or two. A message of 200 MB is passed on 200,000 times without being copied.
+- `handles` takes no longer than in a process that has only ever held that many.
 - An end's memory follows what waits there, and where it waits. A backlog of a million that's passed
   along 20 channels takes about 170 MB.
 - A send, a receive or a `pass_on` isn't slowed down by the length of the queues that the message

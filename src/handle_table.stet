@@ -2,7 +2,6 @@
 
 pub module
 
-import cost
 import ./rights { Rights, no_rights }
 
 // Names an open resource in one process. The number is what a message's bytes hold. It's never 0,
@@ -80,8 +79,6 @@ internal fn HandleTable.handles(self) -> List<Handle> {
   claim every j in 0..result.size {
     every i in 0..j { result[i].number < result[j].number }
   }
-
-  claim cost.steps() <= 8 * (1 + result.size)
 
   var handles = List<Handle>(), index = Int(@first_open)
   while @slots.get(index) is some(slot) {

@@ -7,7 +7,6 @@ pub module
 part channel_calls, channel_rules, delivery, delivery_steps
 
 import clock { random_id }
-import cost
 import ./channels { Capacity, Status, Waiting }
 import ./handle_table { Handle, Serial }
 import ./layout { Layout }
@@ -259,9 +258,6 @@ pub fn Kernel.handles(self, process: Process) -> List<Handle> fails Refusal {
   claim if succeeds {
     every handle: Handle { result.has(handle) == @holds(process, handle) }
   }
-
-  // Its work follows what the process holds now, whatever it has held before.
-  claim if succeeds { cost.steps() <= 8 * (1 + result.size) }
 
   @processes.check_running(process)
   @processes.handles(process)

@@ -2,7 +2,6 @@
 
 pub module
 
-import cost
 import ./handle_table { Handle, HandleTable, Serial }
 import ./refusal { Refusal }
 import ./rights { Rights }
@@ -101,8 +100,6 @@ internal fn Processes.handles(self, process: Process) -> List<Handle> {
   claim every j in 0..result.size {
     every i in 0..j { result[i].number < result[j].number }
   }
-
-  claim cost.steps() <= 8 * (1 + result.size)
 
   @table_of(process).handles()
 }

@@ -1,5 +1,6 @@
 import handles { Field, Handle, Kernel, Layout, Message, Process, Refusal, Rights, Transfer }
 import handles { all_rights, anywhere, no_rights }
+import runtime
 import /src/kernel { snapshot }
 
 // Returns the resources that a process holds, in order of their handles' numbers.
@@ -105,4 +106,9 @@ pub fn try_receive(
   for offset in received.handle_offsets() { _ = received.take_handle(offset) }
   kernel.discard(received)
   :got(bytes)
+}
+
+// Measures work in the test runner's steps, which are the same on every machine.
+pub fn steps_so_far() -> Int {
+  runtime.read(:test_steps) else panic("a native test counts its steps")
 }

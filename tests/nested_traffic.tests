@@ -1,10 +1,8 @@
-// Draws two large groups of nested ends, and traffic that sends ends of one into the other. The
-// work is counted in the test runner's steps, which are the same on every machine.
+// Draws two large groups of nested ends, and traffic that sends ends of one into the other.
 
 import handles { Handle, Kernel, Process, Transfer }
 import random
-import runtime
-import ./helpers { message_of }
+import ./helpers { message_of, steps_so_far }
 
 // What's sent on near waits at far.
 data Channel { near: Handle, far: Handle }
@@ -85,10 +83,6 @@ fn Traffic.grow(edit self, outer_shape: Shape, inner_shape: Shape) {
   @nest(choose(edit @rng, @inner, growing_point(inner_shape)), inside)
   @outer.push(around)
   @inner.push(inside)
-}
-
-fn steps_so_far() -> Int {
-  runtime.read(:test_steps) else panic("a native test counts its steps")
 }
 
 // Returns the steps that the traffic takes, once each group has this many ends.
