@@ -201,8 +201,8 @@ fn serve(answer: concurrent fn(Received) fails Refusal) {
 
 ## Speed
 
-Building, delivering and discarding a message took about 45 ns with one handle, and 11 ns for each
-handle with 64 or 10,000. With a million it took 23 ns for each. Checking a slot added about
+Building, delivering and discarding a message took about 45 ns with one handle, and 20 ns for each
+handle with 64 or 10,000. With a million it took 45 ns for each. Checking a slot added about
 5 ns. Delivery never copies the bytes or reads data outside the slots, and slots past the message's
 end take no time. A slice copies its own bytes once. bench/main.stet times this.
 
@@ -210,7 +210,7 @@ A message that goes through a channel took about twice as long as one that's del
 Sending, receiving and peeking don't copy the bytes, or read any other message in the queue, and
 capacity takes no memory until it's used.
 
-Passing a message on took about 35 ns with one handle, and 5 ns for each handle with 10,000 or more.
+Passing a message on took about 40 ns with one handle, and 5 ns for each handle with 10,000 or more.
 It doesn't copy the bytes or read any other message either.
 
 When a message that carries an end is sent or passed on, it may be searched for a loop, both outward
