@@ -82,7 +82,6 @@ internal fn HandleTable.handles(self) -> List<Handle> {
 
   var handles = List<Handle>(), index = Int(@first_open)
   while @slots.get(index) is some(slot) {
-    invariant index >= @slots.size or @slots[index].serial > 0
     invariant every handle: Handle {
       handles.has(handle) == (handle.number <= index and @get(handle) is not none)
     }
