@@ -223,9 +223,9 @@ These can still be slow each time, but only if very many ends are nested both ar
 and inside what's carried. bench/loops.stet times the first two with those chains.
 - **A call that's refused as a loop** took 5 ms. A refusal changes nothing, so it isn't remembered.
 - **Nesting two such ends each way by turns** took 5 ms for each send.
-- **A send can undo what was remembered,** so that the next one searches that far again. It has to
-  put the destination inside another end, or another end inside what's carried, and that other end
-  has to have more than a few ends nested with it or to have been in a long search itself.
+- **Another send can undo what was remembered,** and then the next one searches that far again. It
+  may do so if it puts the destination inside another end, or another end inside what's carried,
+  unless that other end is new and has little nested in or around it.
 
 `handles` takes time for each handle that the process holds now, however high their numbers are.
 
@@ -334,7 +334,8 @@ A kernel keeps the room in its own tables for the most resources that have been 
   rules about any other call hold if it doesn't panic.
 
 The compiler refuses a program that copies a `Kernel`, or could drop a `Received` without discarding
-it, other than by a panic (see Serving requests that may panic). Inside the package, it lets only `discard` call the helper that ends one.
+it, other than by a panic (see Serving requests that may panic). Inside the package, it lets only
+`discard` call the helper that ends one.
 
 ## What's checked at run time
 
@@ -359,7 +360,7 @@ stay open in their own kernel.
   message's end take none.
 - Chains of 100,000 nested ends, and a queue of a million messages, are built and closed in a second
   or two. A message of 200 MB is passed on 200,000 times without being copied.
-- `handles` takes no longer than in a process that has only ever held that many.
+- `handles` does no more work for the handles that a process once held and has since lost.
 - An end's memory follows what waits there, and where it waits. A backlog of a million that's passed
   along 20 channels takes about 170 MB.
 - A send, a receive or a `pass_on` isn't slowed down by the length of the queues that the message

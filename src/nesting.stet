@@ -3,8 +3,7 @@
 //
 // Each end has a level, and never waits at an end whose level is higher. So an end that's sent to a
 // lower level makes no loop, and any other search only has to visit the levels between the two
-// ends. A long search leaves its two ends on different levels, which spares the calls that follow
-// it.
+// ends. A long search leaves its two ends on different levels, so that it needn't be repeated.
 
 part nesting_paths
 

@@ -1,4 +1,5 @@
 // Passes a backlog of a million messages along 20 channels, and checks the program's peak memory.
+// Then it drains a queue of a million while it's still being sent to.
 
 import handles { Handle, Message, anywhere }
 import unix { Process }
