@@ -177,12 +177,13 @@ fn serve(answer: concurrent fn(Received) fails Refusal) {
 - A `Message` owns no handles: they're the sender's until it's delivered or sent. So deliver or send
   a slice before you discard the message that it came from. A message that waits owns what it
   carries.
-- `resource` refuses an end as `:wrong_kind`, and the calls on channels refuse any other resource
-  so, before they check rights. Each end counts as one resource.
+- A call on a channel checks the process, the handle, its kind and its rights, in that order. It
+  refuses an ordinary resource as `:wrong_kind`, and `resource` refuses an end so. Each end counts
+  as one resource.
 - `send` is refused, in this order: as `:closed` if the other end is, as `:queue_full`, for a fault
   in the side table, or as `:loop`. A loop is an end that would wait in its own queue, directly or
   inside other ends, and the offset is the first such handle's. A message may carry the end that
-  it's sent on.
+  it's sent on. Room and slots are checked only on receiving.
 - With nothing waiting, `receive`, `peek` and `skip` are refused as `:empty`, or as `:closed` if the
   other end is. No call blocks.
 - `pass_on` needs `may_read` and `may_transfer` at `incoming`, and then `may_write` at `outgoing`.
