@@ -1,5 +1,7 @@
 // A level for each end, which Nesting keeps in order so that it seldom has to search for a loop.
 
+import ./links { Links, holds_of_sources }
+
 // Nearly all ends stay at level 0, and those take no memory.
 internal type Levels { by_end: Map<u32, Int> = Map() }
 
@@ -32,4 +34,18 @@ internal fn Levels.set_all(edit self, ends: Set<u32>, level: Int) {
   }
 
   for end in ends { @set(end, level) }
+}
+
+// Whether no link leads to a lower level. This and what follows are never compiled.
+internal spec fn never_descend(links: Links, levels: Levels) -> Bool {
+  every from: u32 {
+    every to: u32 { links.count(from, to) == 0 or levels.are_in_order(from, to) }
+  }
+}
+
+internal proof fn leads_no_lower(links: Links, levels: Levels, from: u32, to: u32) {
+  require never_descend(links, levels)
+  claim if links.leads(from, to) { levels.of(from) <= levels.of(to) }
+
+  holds_of_sources(links, to, end => levels.of(end) <= levels.of(to))
 }

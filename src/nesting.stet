@@ -5,10 +5,12 @@
 // lower level makes no loop, and any other search only has to visit the levels between the two
 // ends. A long search leaves its two ends on different levels, so that it needn't be repeated.
 
-part nesting_paths
+part nesting_depth
 
-import ./levels { Band, Levels }
-import ./peak { Peak }
+import ./levels { Band, Levels, leads_no_lower, never_descend }
+import ./links { Links, adding_a_link, holds_of_sources, leads_on, leads_through }
+import ./links { leads_to_itself, removing_a_link }
+import ./walk { Walk, has_every_source, has_every_target }
 
 // A search that takes no more turns than this costs too little to be worth changing any levels.
 const short_search = 16
@@ -16,20 +18,10 @@ const short_search = 16
 // How many turns one walk gets to itself, if its ends are the better ones to move.
 const head_start = 8
 
-// The ends that one end is linked to, and by how many handles.
-type Targets { counts: Map<u32, Size> = Map(), peak: Peak = Peak.new() }
-
-type Links { by_end: Map<u32, Targets> = Map() }
-  claim every from: u32 {
-    every to: u32 {
-      @by_end.get(from) is none or @by_end[from].counts.get(to) != 0
-    }
-  }
-
 // A handle to an inner end that waits at an outer end is a link each way between them.
 internal type Nesting { inward: Links, outward: Links, internal readonly levels: Levels }
   claim are_mirrored(@inward, @outward) and @inward.has_no_loop()
-  claim @inward.never_descend(@levels)
+  claim never_descend(@inward, @levels)
 
 // What a search for a loop found, and whether it took long enough that it shouldn't be repeated.
 internal data Search { first_loop: Size? = none, was_long: Bool = false }
@@ -39,7 +31,7 @@ internal fn Nesting.new() -> Nesting {
     every inner: u32 { result.count(outer, inner) == 0 }
   }
 
-  Nesting { inward: Links {}, outward: Links {}, levels: Levels.new() }
+  Nesting { inward: Links(), outward: Links(), levels: Levels.new() }
 }
 
 // Records that one more handle to inner waits at outer.
@@ -79,7 +71,7 @@ internal fn Nesting.order_levels(edit self, outer: u32, ends: [u32], was_long: B
   claim @has_same_links(old self) and every end in ends { @levels.are_in_order(outer, end) }
 
   gap = Int(was_long)
-  var up = Walk {}, down = Walk {}, band = Band.at(@levels.of(outer))
+  var up = Walk(), down = Walk(), band = Band.at(@levels.of(outer))
   for index, end in ends {
     invariant band.lowest <= band.highest == @levels.of(outer)
     invariant down.has_followed(@inward, @levels, band) and down.finished == down.followed == 0
@@ -128,7 +120,7 @@ internal fn Nesting.find_loop(self, outer: u32, ids: [u32]) -> Search {
   claim every id in ids[..result.first_loop else ids.size] { not @encloses(id, outer) }
 
   band = @band_to_search(outer, ids) else return Search {}
-  var up = Walk {}, down = Walk {}, turns = 0
+  var up = Walk(), down = Walk(), turns = 0
   up.visit(outer)
   proof leads_to_itself(@inward, outer)
   for index, id in ids {
@@ -197,66 +189,6 @@ fn Nesting.band_to_search(self, outer: u32, ids: [u32]) -> Band? {
   Band { lowest: try lowest, highest: @levels.of(outer) }
 }
 
-fn Links.has_any(self, from: u32) -> Bool { @by_end.has(from) }
-
-fn Links.has(self, from: u32, to: u32) -> Bool {
-  @by_end.get(from) is some(targets) and targets.counts.has(to)
-}
-
-fn Links.add(edit self, from: u32, to: u32) {
-  claim @adds(old self, from, to)
-
-  @by_end.get_or_insert(from, Targets {}).counts.get_or_insert(to, 0) += 1
-}
-
-fn Links.remove(edit self, from: u32, to: u32) {
-  proved require @count(from, to) > 0
-  claim (old self).adds(self, from, to)
-
-  edit targets = @by_end[from]
-  targets.counts[to] -= 1
-  if targets.counts[to] > 0 { return }
-
-  targets.counts.swap_remove(to)
-  if targets.counts.is_empty() {
-    @by_end.swap_remove(from)
-  } else if targets.peak.note_removal(targets.counts.size) {
-    targets.counts.shrink_to_fit()
-  }
-}
-
-// Returns the end that from's link at this position leads to, or none after its last link.
-fn Links.target(self, from: u32, position: Size) -> u32? {
-  Targets { counts, .. } = try @by_end.get(from)
-  if position < counts.size { counts.key_at(position) } else { none }
-}
-
-// A breadth-first search that follows one link at a time, and stays within a band of levels. It has
-// followed every link of the first `finished` ends that it has seen, and the first `followed` links
-// of the next.
-type Walk { seen: Set<u32> = Set(), finished: Size = 0, followed: Size = 0 }
-
-fn Walk.visit(edit self, end: u32) { @seen.add(end) }
-
-fn Walk.is_done(self) -> Bool { @finished == @seen.size }
-
-fn Walk.step(edit self, links: Links, levels: Levels, band: Band) {
-  proved require @has_followed(links, levels, band) and not @is_done()
-  claim @has_followed(links, levels, band)
-  claim every end in old @seen { @seen.has(end) }
-  claim every end in @seen {
-    (old @seen).has(end) or any from in old @seen { links.count(from, end) > 0 }
-  }
-
-  if links.target(@seen.key_at(@finished), @followed) is some(end) {
-    if levels.is_in(end, band) { @visit(end) }
-    @followed += 1
-  } else {
-    @finished += 1
-    @followed = 0
-  }
-}
-
 // The claims above are written in terms of these definitions, which are never compiled.
 
 // How many handles to inner wait at outer.
@@ -283,69 +215,18 @@ internal spec fn Nesting.adds(self, other: Nesting, outer: u32, inner: u32) -> B
   @inward.adds(other.inward, outer, inner)
 }
 
-spec fn Links.count(self, from: u32, to: u32) -> Int {
-  if @by_end.get(from) is some(targets) { targets.counts.get(to) else 0 } else { 0 }
-}
-
-spec fn Links.adds(self, other: Links, from: u32, to: u32) -> Bool {
-  every a: u32 {
-    every b: u32 {
-      @count(a, b) == other.count(a, b) + Int(a == from and b == to)
-    }
-  }
-}
-
 spec fn are_mirrored(inward: Links, outward: Links) -> Bool {
   every a: u32 {
     every b: u32 { inward.count(a, b) == outward.count(b, a) }
   }
 }
 
-spec data Steps { count: Int }
-
-// Whether some number of links, which may be 0, lead from one end to the other.
-spec fn Links.leads(self, from: u32, to: u32) -> Bool {
-  opaque
-
-  any steps: Steps { @leads_in(from, to, steps.count) }
-}
-
-spec fn Links.leads_in(self, from: u32, to: u32, steps: Int) -> Bool {
-  decreases max(steps, 0)
-
-  if steps <= 0 { return from == to }
-  any next: u32 { @count(from, next) > 0 and @leads_in(next, to, steps - 1) }
-}
-
-spec fn Links.has_no_loop(self) -> Bool {
-  opaque
-
-  every from: u32 {
-    every to: u32 { @count(from, to) == 0 or not @leads(to, from) }
+// The other claims are written in terms of encloses, so this says what it has to mean.
+internal proof fn Nesting.encloses_by_steps(self, inner: u32) {
+  claim every outer: u32 {
+    @encloses(outer, inner)
+      == (outer == inner or any next: u32 { @count(outer, next) > 0 and @encloses(next, inner) })
   }
-}
 
-// Whether no link leads to a lower level.
-spec fn Links.never_descend(self, levels: Levels) -> Bool {
-  every from: u32 {
-    every to: u32 { @count(from, to) == 0 or levels.are_in_order(from, to) }
-  }
-}
-
-// Whether the walk has stayed within the band, and has seen each end there that a link that it has
-// followed leads to.
-spec fn Walk.has_followed(self, links: Links, levels: Levels, band: Band) -> Bool {
-  (@finished < @seen.size or (@finished == @seen.size and @followed == 0))
-    and (every end in @seen { levels.is_in(end, band) })
-    and (every index in 0..@finished {
-      every to: u32 {
-        links.count(@seen.key_at(index), to) == 0 or @seen.has(to) or not levels.is_in(to, band)
-      }
-    })
-    and if @finished < @seen.size
-        and links.by_end.get(@seen.key_at(@finished)) is some(Targets { counts, .. }) {
-          every position in 0..min(@followed, counts.size) {
-            @seen.has(counts.key_at(position)) or not levels.is_in(counts.key_at(position), band)
-          }
-        }
+  leads_on(@inward, inner)
 }
