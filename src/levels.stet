@@ -8,11 +8,18 @@ internal type Levels { by_end: Map<u32, Int> = Map() }
 // A range of levels, which includes both of its limits.
 internal data Band { lowest: Int, highest: Int }
 
-internal fn Band.at(level: Int) -> Band { Band { lowest: level, highest: level } }
-
 internal fn Levels.new() -> Levels { Levels {} }
 
 internal fn Levels.of(self, end: u32) -> Int { @by_end.get(end) else 0 }
+
+// With no ends, it returns the highest level that there could be.
+internal fn Levels.lowest_of(self, ends: [u32]) -> Int {
+  claim every end in ends { result <= @of(end) }
+
+  var lowest = Int.max_value()
+  for end in ends { lowest = min(lowest, @of(end)) }
+  lowest
+}
 
 internal fn Levels.are_in_order(self, first: u32, second: u32) -> Bool { @of(first) <= @of(second) }
 

@@ -1,0 +1,87 @@
+// Finds out whether some ends would make a loop if they waited at another.
+
+part of nesting
+
+// A search that takes no more turns than this costs too little to be worth changing any levels.
+const short_search = 16
+
+// What a search for a loop found, and whether it took long enough that it shouldn't be repeated.
+internal data Search { first_loop: Size? = none, was_long: Bool = false }
+
+// Finds the index of the first of these ids that would make a loop if it waited at outer.
+internal fn Nesting.find_loop(self, outer: u32, ids: [u32]) -> Search {
+  claim if result.first_loop is some(index) { index < ids.size and @encloses(ids[index], outer) }
+  claim every id in ids[..result.first_loop else ids.size] { not @encloses(id, outer) }
+
+  // The ids share one race, so that no end is visited twice.
+  var race = @race_from(outer, @lowest_to_search(outer, ids) else return Search {})
+  for index, id in ids {
+    invariant race.is_sound(self) and race.is_clear(self) and race.outer == outer
+    invariant every each in ids {
+      if @could_loop(outer, each) { race.band.lowest <= @levels.of(each) }
+    }
+
+    invariant every earlier in ids[..index] { not @encloses(earlier, outer) }
+
+    if @could_loop(outer, id) and race.finds_loop(self, id) { return Search { first_loop: index } }
+  }
+
+  Search { was_long: race.turns > short_search }
+}
+
+// Whether inner encloses the race's outer end. A walk that has finished has seen the other's end if
+// so.
+fn Race.finds_loop(edit self, nesting: Nesting, inner: u32) -> Bool {
+  proved require @is_sound(nesting) and @is_clear(nesting) and nesting.levels.is_in(inner, @band)
+  claim result == nesting.encloses(inner, @outer)
+  claim @is_sound(nesting) and @outer == old @outer and @band == old @band
+  claim result or @is_clear(nesting)
+
+  @enter(inner)
+  @run(nesting)
+  proof leads_to_itself(nesting.inward, @outer)
+  proof if @outward.is_done() {
+    has_every_source(nesting.inward, nesting.levels, @band, @outward.seen, inner, @outer)
+  } else {
+    has_every_target(nesting.inward, nesting.levels, @band, @inward.seen, @outer)
+  }
+
+  if @outward.is_done() { @outward.seen.has(inner) } else { @inward.seen.has(@outer) }
+}
+
+// Returns false if it takes no search to see that inner could wait at outer without a loop.
+fn Nesting.could_loop(self, outer: u32, inner: u32) -> Bool {
+  claim if result { @levels.are_in_order(inner, outer) } else { not @encloses(inner, outer) }
+
+  proof leads_no_lower(@inward, @levels, inner, outer)
+  proof holds_of_sources(@inward, outer, end => {
+    end == outer or (@inward.has_any(end) and @outward.has_any(outer))
+  })
+
+  if inner == outer { return true }
+
+  // Otherwise outer would have to wait inside inner. It can't if no end waits at inner, or if outer
+  // waits nowhere.
+  if not @inward.has_any(inner) or not @outward.has_any(outer) { return false }
+
+  // Nor if inner's level is higher, since the levels inside it are at least as high.
+  if @levels.of(inner) > @levels.of(outer) { return false }
+
+  // Nor if inner waits at outer already, since there's no loop now.
+  not @inward.has(outer, inner)
+}
+
+// Returns the lowest level among the ids that need a search, or none if none does.
+fn Nesting.lowest_to_search(self, outer: u32, ids: [u32]) -> Int? {
+  claim if result is some(level) { level <= @levels.of(outer) }
+  claim every id in ids {
+    if @could_loop(outer, id) { result is some(level) and level <= @levels.of(id) }
+  }
+
+  var lowest: Int? = none
+  for id in ids {
+    if @could_loop(outer, id) { lowest = min(@levels.of(id), lowest else Int.max_value()) }
+  }
+
+  lowest
+}
