@@ -11,7 +11,6 @@ import ./channels { Capacity, Status, Waiting }
 import ./handle_table { Handle, Serial }
 import ./layout { Layout }
 import ./message { Entry, Message, handle_size }
-import ./nesting { Search }
 import ./pool { Pool }
 import ./processes { Process, Processes }
 import ./received { Arrival, Received, are_in_place }

@@ -5,16 +5,15 @@ part of nesting
 // A search that takes no more turns than this costs too little to be worth changing any levels.
 const short_search = 16
 
-// What a search for a loop found, and whether it took long enough that it shouldn't be repeated.
-internal data Search { first_loop: Size? = none, was_long: Bool = false }
-
-// Finds the index of the first of these ids that would make a loop if it waited at outer.
-internal fn Nesting.find_loop(self, outer: u32, ids: [u32]) -> Search {
-  claim if result.first_loop is some(index) { index < ids.size and @encloses(ids[index], outer) }
-  claim every id in ids[..result.first_loop else ids.size] { not @encloses(id, outer) }
+// Finds the index of the first of these ids that would make a loop if it waited at outer. If it
+// takes long to find that none would, it changes levels so that the search needn't be repeated.
+internal fn Nesting.search_for_loop(edit self, outer: u32, ids: [u32]) -> Size? {
+  claim if result is some(index) { index < ids.size and @encloses(ids[index], outer) }
+  claim every id in ids[..result else ids.size] { not @encloses(id, outer) }
+  claim if result is none { @has_same_links(old self) } else { identical(self, old self) }
 
   // The ids share one race, so that no end is visited twice.
-  var race = @race_from(outer, @lowest_to_search(outer, ids) else return Search {})
+  var race = @race_from(outer, try @lowest_to_search(outer, ids))
   for index, id in ids {
     invariant race.is_sound(self) and race.is_clear(self) and race.outer == outer
     invariant every each in ids {
@@ -23,10 +22,15 @@ internal fn Nesting.find_loop(self, outer: u32, ids: [u32]) -> Search {
 
     invariant every earlier in ids[..index] { not @encloses(earlier, outer) }
 
-    if @could_loop(outer, id) and race.finds_loop(self, id) { return Search { first_loop: index } }
+    if @could_loop(outer, id) and race.finds_loop(self, id) { return index }
   }
 
-  Search { was_long: race.turns > short_search }
+  // An end that's on a higher level than outer needs no search.
+  if race.turns > short_search {
+    @order_levels(outer, ids.filter(id => @could_loop(outer, id)), gap: 1)
+  }
+
+  none
 }
 
 // Whether inner encloses the race's outer end. A walk that has finished has seen the other's end if

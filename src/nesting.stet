@@ -4,6 +4,9 @@
 // Each end has a level, and never waits at an end whose level is higher. So an end that's sent to a
 // lower level makes no loop, and any other search only has to visit the levels between the two
 // ends. A long search leaves its two ends on different levels, so that it needn't be repeated.
+//
+// This file keeps the links and the levels. race.stet has the two walks that follow the links,
+// which loop_search.stet uses to look for a loop, and reordering.stet to change levels.
 
 part race, loop_search, reordering, nesting_depth
 

@@ -4,11 +4,10 @@ test "a link lasts until its last handle has gone" {
   var nesting = Nesting.new()
   for _ in 0..2 { nesting.add(1, 2) }
   nesting.remove(1, 2)
-  expect nesting.find_loop(2, [3, 1, 2]).first_loop == 1
-    and nesting.find_loop(1, [3, 2]).first_loop is none
+  expect nesting.search_for_loop(2, [3, 1, 2]) == 1 and nesting.search_for_loop(1, [3, 2]) is none
 
   nesting.remove(1, 2)
-  expect nesting.find_loop(2, [3, 1, 2]).first_loop == 2 and nesting == Nesting.new()
+  expect nesting.search_for_loop(2, [3, 1, 2]) == 2 and nesting == Nesting.new()
 }
 
 test "an end that's reached in 2^60 ways is searched once" {
@@ -18,7 +17,7 @@ test "an end that's reached in 2^60 ways is searched once" {
     for side in 0..2 { nesting.add(u32(outer), u32(outer / 2 * 2 + 2 + side)) }
   }
 
-  expect nesting.find_loop(119, [120, 118, 0]).first_loop == 2
+  expect nesting.search_for_loop(119, [120, 118, 0]) == 2
 }
 
 // Whether inner is outer, or waits in it at any depth.
@@ -45,7 +44,8 @@ test "the two walks find the loop that a plain search does" (steps: List<Step>) 
       :send(outer, chosen) => {
         ids = chosen.map(id => u32(id))
         first = ids.find_where(id => is_within(links, outer, id))
-        expect nesting.find_loop(outer, ids).first_loop == first
+        expect nesting.search_for_loop(outer, ids) == first
+        nesting.order_levels(outer, ids[..first else ids.size])
         for id in ids[..first else ids.size] {
           nesting.add(outer, id)
           links.push((outer, id))
@@ -73,9 +73,8 @@ test "it's the same among ends whose levels have moved, and those end up at 0" (
     outer = u32(rng.below(40))
     ids = List.filled_by(2, _ => u32((outer + 38 + rng.below(12)) % 40))
     first = ids.find_where(id => is_within(links, outer, id))
-    search = nesting.find_loop(outer, ids)
-    expect search.first_loop == first
-    nesting.order_levels(outer, ids[..first else ids.size], search.was_long)
+    expect nesting.search_for_loop(outer, ids) == first
+    nesting.order_levels(outer, ids[..first else ids.size])
     for id in ids[..first else ids.size] {
       nesting.add(outer, id)
       links.push((outer, id))

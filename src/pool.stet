@@ -1,7 +1,8 @@
 // The open resources, which are the caller's own and the ends of channels.
 
 import ./channels { Capacity, Channels, Waiting }
-import ./nesting { Search }
+import ./message { Entry }
+import ./refusal { Refusal }
 import ./slab { Slab }
 
 // What an end holds is in the pool's channels, so that it takes no room in an ordinary resource.
@@ -145,13 +146,26 @@ fn close_end(edit channels: Channels, end: u32, edit orphans: List<u32>) {
   channels.remove(end)
 }
 
+// Only the pool may change its channels, so it makes this call and the next for the kernel.
+internal fn Pool.check_loop(edit self, end: u32, entries: [Entry], ids: [u32]) fails Refusal {
+  proved require @channels.has(end) and entries.size == ids.size
+
+  @channels.check_loop(end, entries, ids)
+}
+
+internal fn Pool.pass_on(edit self, source: u32, end: u32) fails Refusal {
+  proved require @channels.has(source) and @channels.has(end)
+
+  @channels.pass_on(source, end)
+}
+
 // Puts a message last in an end's queue. Its handles have to be counted already.
-internal fn Pool.enqueue(edit self, end: u32, take waiting: Waiting, search: Search) {
+internal fn Pool.enqueue(edit self, end: u32, take waiting: Waiting) {
   proved require @channels.has(end) and every id in waiting.ids { not @channels.encloses(id, end) }
   proved require every id: Int { @count_of(id) >= waiting.count_of(id) }
   claim @channels.pushes(old @channels, end, waiting) and identical(@slab, old @slab)
 
-  @channels.push(end, waiting, search)
+  @channels.push(end, waiting)
 }
 
 // Removes an end's oldest message. The caller has to give out or release each of its handles.

@@ -2,13 +2,15 @@
 
 part of nesting
 
-// Readies these ends to wait at outer, on higher levels than it if their search was long. It lowers
-// outer and the ends around it, or else raises those inside, whichever it finds first.
-internal fn Nesting.order_levels(edit self, outer: u32, ends: [u32], was_long: Bool) {
+// How far above an outer end's level the inner ones have to be.
+type Gap = Int where 0 <= it <= 1
+
+// Readies these ends to wait at outer, which needs their levels to be at least as high as its own.
+// It lowers outer and the ends around it, or else raises those inside, whichever it finds first.
+internal fn Nesting.order_levels(edit self, outer: u32, ends: [u32], gap: Gap = 0) {
   proved require every end in ends { not @encloses(end, outer) }
   claim @has_same_links(old self) and every end in ends { @levels.are_in_order(outer, end) }
 
-  gap = Int(was_long)
   needed = @levels.of(outer) + gap
   lowest = @levels.lowest_of(ends)
   if lowest >= needed { return }
