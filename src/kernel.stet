@@ -4,7 +4,7 @@
 // types in their signatures are public too. Callers get the same names from handles.stet.
 pub module
 
-part channel_calls, channel_rules, delivery, delivery_steps
+part channel_calls, channel_rules, delivery, delivery_steps, transfer_rules
 
 import clock { random_id }
 import ./channels { Capacity, Status, Waiting }
