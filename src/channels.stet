@@ -174,7 +174,7 @@ internal fn Channels.pop(edit self, end: u32) -> Waiting? {
     if @ends.has(id) { @nesting.remove(end, id) }
   }
 
-  @note_removal(end)
+  @trim_queue(end)
   waiting
 }
 
@@ -212,7 +212,7 @@ internal fn Channels.pass_on(edit self, source: u32, end: u32) fails Refusal {
 }
 
 // Gives back a queue's spare memory, if most of its messages have now gone.
-fn Channels.note_removal(edit self, end: u32) {
+fn Channels.trim_queue(edit self, end: u32) {
   proved require @has(end)
   claim never panics
   claim @has_same_messages(old self)
@@ -220,7 +220,7 @@ fn Channels.note_removal(edit self, end: u32) {
     and identical(@nesting, old @nesting)
 
   edit source = @ends[end]
-  if source.peak.note_removal(source.queue.size) { source.queue.shrink_to_fit() }
+  if source.peak.should_shrink(source.queue.size) { source.queue.shrink_to_fit() }
 }
 
 // Removes an end that waits nowhere, and has no messages. Its peer forgets it, since the id will be

@@ -17,50 +17,50 @@ Handle is Equal
 
 internal type Serial = Int where it > 0
 
-// In an open slot, link is the resource's id. A vacant one links to the next vacant slot, and its
+// In an open row, link is the resource's id. A vacant one links to the next vacant row, and its
 // serial is 0 minus its depth, which is how many others were vacant when it was freed. A variant
 // would say the same, but this takes only 24 bytes.
-type Slot { serial: Int, rights: Rights, link: u32, span: Span }
+type Row { serial: Int, rights: Rights, link: u32, span: Span }
 
-// The indexes around an open slot at which no other is open, so the next open one is at end. This
-// links the open slots in order, and lets a listing jump over the rest. A slot that's freed keeps
+// The indexes around an open row at which no other is open, so the next open one is at end. This
+// links the open rows in order, and lets a listing jump over the rest. A row that's freed keeps
 // its span, which is right again when it's reused, since all that were freed after it go first.
 data Span { start: u32, end: u32 }
 
-// The handle numbered n is in slots[n - 1]. The chain of vacant slots ends at slots.size, which is
-// where the table grows. With no open slot, first_open is slots.size too.
+// The handle numbered n is in rows[n - 1]. The chain of vacant rows ends at rows.size, which is
+// where the table grows. With no open row, first_open is rows.size too.
 internal type HandleTable {
   internal readonly limit: u32,
-  slots: List<Slot>,
+  rows: List<Row>,
   vacancies: u32,
   first_vacant: u32,
   first_open: u32,
 }
-  claim @size() + @vacancies == @slots.size <= @limit
-  claim is_chain(@slots, @first_vacant, @vacancies)
-  claim have_right_spans(@slots, @first_open)
+  claim @size() + @vacancies == @rows.size <= @limit
+  claim is_chain(@rows, @first_vacant, @vacancies)
+  claim have_right_spans(@rows, @first_open)
 
 internal fn HandleTable.new(limit: u32) -> HandleTable {
   claim result.limit == limit and result.size() == 0
   claim every handle: Handle { result.get(handle) is none }
   claim every id: Int { result.count_of(id) == 0 }
 
-  HandleTable { limit, slots: [], vacancies: 0, first_vacant: 0, first_open: 0 }
+  HandleTable { limit, rows: [], vacancies: 0, first_vacant: 0, first_open: 0 }
 }
 
 // Returns the id of the handle's resource, if this table holds the handle.
 internal fn HandleTable.get(self, handle: Handle) -> u32? {
-  slot = try @slots.get(Int(handle.number) - 1)
-  if slot.serial == handle.serial and slot.rights == handle.rights { slot.link } else { none }
+  row = try @rows.get(Int(handle.number) - 1)
+  if row.serial == handle.serial and row.rights == handle.rights { row.link } else { none }
 }
 
 // The other claims are written in terms of get, so this says what it has to mean.
-internal proof fn HandleTable.get_matches_the_slot(self, handle: Handle, link: u32) {
+internal proof fn HandleTable.get_matches_the_row(self, handle: Handle, link: u32) {
   claim (@get(handle) == link)
-    == (@slots.get(handle.number - 1) is some(slot)
-      and slot.serial == handle.serial
-      and slot.rights == handle.rights
-      and slot.link == link)
+    == (@rows.get(handle.number - 1) is some(row)
+      and row.serial == handle.serial
+      and row.rights == handle.rights
+      and row.link == link)
 }
 
 internal fn HandleTable.find(self, number: u32) -> Handle? {
@@ -69,8 +69,8 @@ internal fn HandleTable.find(self, number: u32) -> Handle? {
     if handle.number == number and @get(handle) is not none { result == handle }
   }
 
-  slot = try @slots.get(Int(number) - 1)
-  Handle { number, rights: slot.rights, serial: try Serial.of(slot.serial) }
+  row = try @rows.get(Int(number) - 1)
+  Handle { number, rights: row.rights, serial: try Serial.of(row.serial) }
 }
 
 // Returns every handle, in order of number.
@@ -81,13 +81,13 @@ internal fn HandleTable.handles(self) -> List<Handle> {
   }
 
   var handles = List<Handle>(), index = Int(@first_open)
-  while @slots.get(index) is some(slot) {
+  while @rows.get(index) is some(row) {
     invariant every handle: Handle {
       handles.has(handle) == (handle.number <= index and @get(handle) is not none)
     }
 
-    handles.push(Handle { number: u32(index + 1), rights: slot.rights, serial: slot.serial })
-    index = slot.span.end
+    handles.push(Handle { number: u32(index + 1), rights: row.rights, serial: row.serial })
+    index = row.span.end
   }
 
   handles
@@ -108,8 +108,8 @@ internal fn HandleTable.insert(
 
   if @first_vacant == @limit { return none }
   handle = Handle { number: @first_vacant + 1, rights, serial }
-  if @first_vacant == @slots.size {
-    @slots.push(new_slot(handle, resource))
+  if @first_vacant == @rows.size {
+    @rows.push(new_row(handle, resource))
     @first_vacant += 1
   } else {
     @restore(handle, resource)
@@ -119,82 +119,82 @@ internal fn HandleTable.insert(
 }
 
 // Undoes the latest change, which has to be this handle's insert, and returns its resource's id.
-// The table keeps the slot only if it's one of the first kept_slots.
-internal fn HandleTable.retract(edit self, handle: Handle, kept_slots: Size) -> u32 {
-  proved require @can_retract(handle, kept_slots)
+// The table keeps the row only if it's one of the first kept_rows.
+internal fn HandleTable.retract(edit self, handle: Handle, kept_rows: Size) -> u32 {
+  proved require @can_retract(handle, kept_rows)
   claim (old self).adds(self, handle, result)
-  claim @slots.size == old @slots.size - Int(handle.number > kept_slots)
+  claim @rows.size == old @rows.size - Int(handle.number > kept_rows)
 
-  if handle.number <= kept_slots { return @remove(handle) }
+  if handle.number <= kept_rows { return @remove(handle) }
   @first_vacant -= 1
-  @slots.remove(@first_vacant).link
+  @rows.remove(@first_vacant).link
 }
 
 // Removes a handle that this table holds, and returns the id of its resource.
 internal fn HandleTable.remove(edit self, handle: Handle) -> u32 {
   proved require @get(handle) is not none
-  claim (old self).adds(self, handle, result) and @slots.size == old @slots.size
+  claim (old self).adds(self, handle, result) and @rows.size == old @rows.size
 
   index = handle.number - 1
-  Slot { link, span, .. } = @slots[index]
-  @slots[index] = Slot { serial: -Int(@vacancies), rights: no_rights, link: @first_vacant, span }
+  Row { link, span, .. } = @rows[index]
+  @rows[index] = Row { serial: -Int(@vacancies), rights: no_rights, link: @first_vacant, span }
   @vacancies += 1
   @first_vacant = index
-  set_neighbors(edit @slots, edit @first_open, span, lower_end: span.end, upper_start: span.start)
+  set_neighbors(edit @rows, edit @first_open, span, lower_end: span.end, upper_start: span.start)
   link
 }
 
 // Undoes the latest change, which has to be this handle's removal.
 internal fn HandleTable.restore(edit self, handle: Handle, resource: u32) {
   proved require @can_restore(handle)
-  claim @adds(old self, handle, resource) and @slots.size == old @slots.size
+  claim @adds(old self, handle, resource) and @rows.size == old @rows.size
 
   index = @first_vacant
-  Slot { link, span, .. } = @slots[index]
-  @slots[index] = open_slot(handle, resource, span)
+  Row { link, span, .. } = @rows[index]
+  @rows[index] = open_row(handle, resource, span)
   @vacancies -= 1
   @first_vacant = link
-  set_neighbors(edit @slots, edit @first_open, span, lower_end: index, upper_start: handle.number)
+  set_neighbors(edit @rows, edit @first_open, span, lower_end: index, upper_start: handle.number)
 }
 
-// Changes the spans of the two open slots that lie just outside this one.
+// Changes the spans of the two open rows that lie just outside this one.
 inline fn set_neighbors(
-  edit slots: [Slot],
+  edit rows: [Row],
   edit first_open: u32,
   span: Span,
   lower_end: u32,
   upper_start: u32,
 ) {
-  if span.start > 0 { slots[span.start - 1].span.end = lower_end } else { first_open = lower_end }
-  if span.end < slots.size { slots[span.end].span.start = upper_start }
+  if span.start > 0 { rows[span.start - 1].span.end = lower_end } else { first_open = lower_end }
+  if span.end < rows.size { rows[span.end].span.start = upper_start }
 }
 
 // Returns how many more handles would fit.
-internal fn HandleTable.room(self) -> Size {
+internal fn HandleTable.room_left(self) -> Size {
   claim result == @limit - @size()
 
-  @limit - @slots.size + @vacancies
+  @limit - @rows.size + @vacancies
 }
 
-internal fn HandleTable.slot_count(self) -> Size { @slots.size }
+internal fn HandleTable.row_count(self) -> Size { @rows.size }
 
-fn open_slot(handle: Handle, resource: u32, span: Span) -> Slot {
-  Slot { serial: handle.serial, rights: handle.rights, link: resource, span }
+fn open_row(handle: Handle, resource: u32, span: Span) -> Row {
+  Row { serial: handle.serial, rights: handle.rights, link: resource, span }
 }
 
-// The table only grows when it has no vacant slot, so a new one's span has just itself.
-fn new_slot(handle: Handle, resource: u32) -> Slot {
-  open_slot(handle, resource, Span { start: handle.number - 1, end: handle.number })
+// The table only grows when it has no vacant row, so a new one's span has just itself.
+fn new_row(handle: Handle, resource: u32) -> Row {
+  open_row(handle, resource, Span { start: handle.number - 1, end: handle.number })
 }
 
 // The claims above are written in terms of these definitions, which are never compiled.
 
 // How many handles the table holds.
-internal spec fn HandleTable.size(self) -> Int { @slots.count(slot => slot.serial > 0) }
+internal spec fn HandleTable.size(self) -> Int { @rows.count(row => row.serial > 0) }
 
 // How many handles name this resource.
 internal spec fn HandleTable.count_of(self, id: Int) -> Int {
-  @slots.count(slot => slot.serial > 0 and slot.link == id)
+  @rows.count(row => row.serial > 0 and row.link == id)
 }
 
 // Whether this table holds what the other does, and one more handle, which names this resource.
@@ -205,12 +205,12 @@ internal spec fn HandleTable.adds(self, other: HandleTable, handle: Handle, reso
     and (every id: Int { @count_of(id) == other.count_of(id) + Int(id == resource) })
     and @size() == other.size() + 1
     and @limit == other.limit
-    and @fills_next_slot(other, handle, resource)
+    and @fills_next_row(other, handle, resource)
 }
 
-// Whether the handle is in the slot that the other would use next, and all else is laid out alike.
+// Whether the handle is in the row that the other would use next, and all else is laid out alike.
 // This leaves only one table that a change could have come from, which is why it can be undone.
-spec fn HandleTable.fills_next_slot(
+spec fn HandleTable.fills_next_row(
   self,
   other: HandleTable,
   handle: Handle,
@@ -218,27 +218,27 @@ spec fn HandleTable.fills_next_slot(
 ) -> Bool {
   index = handle.number - 1
   if index != other.first_vacant { return false }
-  vacant = other.slots.get(index)
-    else return @slots == other.slots + [new_slot(handle, resource)]
-      and @first_vacant == @slots.size
+  vacant = other.rows.get(index)
+    else return @rows == other.rows + [new_row(handle, resource)]
+      and @first_vacant == @rows.size
       and @first_open == other.first_open
 
   Span { start, end } = vacant.span
-  @slots.size == other.slots.size
+  @rows.size == other.rows.size
     and vacant.link == @first_vacant
     and (if start > 0 {
       @first_open == other.first_open
     } else {
       @first_open == index and other.first_open == end
     })
-    and every at, was in other.slots {
-      now = @slots[at]
+    and every at, was in other.rows {
+      now = @rows[at]
       if at == index {
-        now == open_slot(handle, resource, was.span)
+        now == open_row(handle, resource, was.span)
       } else if at == start - 1 {
-        now.span.end == index and was == Slot { ..now, span: Span { ..now.span, end } }
+        now.span.end == index and was == Row { ..now, span: Span { ..now.span, end } }
       } else if at == end {
-        now.span.start == index + 1 and was == Slot { ..now, span: Span { ..now.span, start } }
+        now.span.start == index + 1 and was == Row { ..now, span: Span { ..now.span, start } }
       } else {
         now == was
       }
@@ -246,65 +246,65 @@ spec fn HandleTable.fills_next_slot(
 }
 
 internal spec fn HandleTable.can_restore(self, handle: Handle) -> Bool {
-  handle.number - 1 == @first_vacant < @slots.size
+  handle.number - 1 == @first_vacant < @rows.size
 }
 
-internal spec fn HandleTable.can_retract(self, handle: Handle, kept_slots: Int) -> Bool {
+internal spec fn HandleTable.can_retract(self, handle: Handle, kept_rows: Int) -> Bool {
   @get(handle) is not none
-    and (handle.number <= kept_slots or handle.number == @slots.size == @first_vacant)
+    and (handle.number <= kept_rows or handle.number == @rows.size == @first_vacant)
 }
 
-// Whether each slot after the first so many holds a handle with at least this serial.
-internal spec fn HandleTable.is_new_after(self, slot_count: Int, serial: Int) -> Bool {
-  slot_count <= @slots.size
-    and every index, slot in @slots { index < slot_count or slot.serial >= serial }
+// Whether each row after the first so many holds a handle with at least this serial.
+internal spec fn HandleTable.is_new_after(self, row_count: Int, serial: Int) -> Bool {
+  row_count <= @rows.size
+    and every index, row in @rows { index < row_count or row.serial >= serial }
 }
 
-// Whether the chain from this index has every vacant slot, the one that was freed last first.
-spec fn is_chain(slots: [Slot], first: Int, vacancies: Int) -> Bool {
-  has_depth(slots, first, vacancies - 1)
-    and (every slot in slots {
-      if slot.serial <= 0 {
-        slot.rights == no_rights
-          and -slot.serial < vacancies
-          and has_depth(slots, slot.link, -slot.serial - 1)
+// Whether the chain from this index has every vacant row, the one that was freed last first.
+spec fn is_chain(rows: [Row], first: Int, vacancies: Int) -> Bool {
+  has_depth(rows, first, vacancies - 1)
+    and (every row in rows {
+      if row.serial <= 0 {
+        row.rights == no_rights
+          and -row.serial < vacancies
+          and has_depth(rows, row.link, -row.serial - 1)
       }
     })
-    and every j in 0..slots.size {
-      every i in 0..j { slots[i].serial > 0 or slots[i].serial != slots[j].serial }
+    and every j in 0..rows.size {
+      every i in 0..j { rows[i].serial > 0 or rows[i].serial != rows[j].serial }
     }
 }
 
-// Whether a vacant slot with this depth is at the index. The chain's end has the depth -1.
-spec fn has_depth(slots: [Slot], index: Int, depth: Int) -> Bool {
-  if depth < 0 { return depth == -1 and index == slots.size }
-  0 <= index < slots.size and slots[index].serial == -depth
+// Whether a vacant row with this depth is at the index. The chain's end has the depth -1.
+spec fn has_depth(rows: [Row], index: Int, depth: Int) -> Bool {
+  if depth < 0 { return depth == -1 and index == rows.size }
+  0 <= index < rows.size and rows[index].serial == -depth
 }
 
-// Whether one slot is vacant, and will still be when the other is next open.
-spec fn is_vacant_for(slot: Slot, other: Slot) -> Bool {
-  slot.serial <= 0 and (other.serial > 0 or other.serial < slot.serial)
+// Whether one row is vacant, and will still be when the other is next open.
+spec fn is_vacant_for(row: Row, other: Row) -> Bool {
+  row.serial <= 0 and (other.serial > 0 or other.serial < row.serial)
 }
 
-spec fn have_right_spans(slots: [Slot], first_open: Int) -> Bool {
-  first_open <= slots.size
-    and (every at, slot in slots {
-      if at <= first_open { (slot.serial > 0) == (at == first_open) }
+spec fn have_right_spans(rows: [Row], first_open: Int) -> Bool {
+  first_open <= rows.size
+    and (every at, row in rows {
+      if at <= first_open { (row.serial > 0) == (at == first_open) }
     })
-    and every index in 0..slots.size { has_right_span(slots, index) }
+    and every index in 0..rows.size { has_right_span(rows, index) }
 }
 
-// Whether a slot's span takes in just the slots on each side of it that are vacant for it.
-spec fn has_right_span(slots: [Slot], index: Int) -> Bool {
-  require 0 <= index < slots.size
+// Whether a row's span takes in just the rows on each side of it that are vacant for it.
+spec fn has_right_span(rows: [Row], index: Int) -> Bool {
+  require 0 <= index < rows.size
 
-  slot = slots[index]
-  Span { start, end } = slot.span
-  start <= index < end <= slots.size
-    and (start == 0 or not is_vacant_for(slots[start - 1], slot))
-    and (end == slots.size or not is_vacant_for(slots[end], slot))
-    and every at, other in slots {
-      if start <= at < end and at != index { is_vacant_for(other, slot) }
+  row = rows[index]
+  Span { start, end } = row.span
+  start <= index < end <= rows.size
+    and (start == 0 or not is_vacant_for(rows[start - 1], row))
+    and (end == rows.size or not is_vacant_for(rows[end], row))
+    and every at, other in rows {
+      if start <= at < end and at != index { is_vacant_for(other, row) }
     }
 }
 
@@ -313,9 +313,9 @@ internal proof fn HandleTable.counts_its_handles(self) {
     (@count_of(id) > 0) == any handle: Handle { @get(handle) is some(named) and named == id }
   }
 
-  prove every index, slot in @slots {
-    if slot.serial > 0 {
-      @get(Handle { number: u32(index + 1), rights: slot.rights, serial: slot.serial }) == slot.link
+  prove every index, row in @rows {
+    if row.serial > 0 {
+      @get(Handle { number: u32(index + 1), rights: row.rights, serial: row.serial }) == row.link
     }
   }
 }

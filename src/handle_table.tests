@@ -28,12 +28,12 @@ type Change = inserted(Handle, Size) | removed(Handle, u32)
 fn run(edit handles: HandleTable, steps: [Step], first: Serial) -> List<Change> {
   var changes = List<Change>()
   for index, step in steps {
-    (held, slot_count) = (handles.handles(), handles.slot_count())
+    (held, row_count) = (handles.handles(), handles.row_count())
     match step {
       :insert => {
         inserted = handles.insert(u32(first + index), all_rights, first + index)
         expect (inserted is none) == (held.size == handles.limit)
-        if inserted is some(handle) { changes.push(:inserted(handle, slot_count)) }
+        if inserted is some(handle) { changes.push(:inserted(handle, row_count)) }
       }
       :remove(pick) => if not held.is_empty() {
         handle = held[pick % held.size]
@@ -56,7 +56,7 @@ test "undoing changes in reverse leaves the table as it was" (
   changes = run(edit handles, steps, 1 + setup.size)
   for change in reverse changes {
     match change {
-      :inserted(handle, slot_count) => _ = handles.retract(handle, slot_count)
+      :inserted(handle, row_count) => _ = handles.retract(handle, row_count)
       :removed(handle, resource) => handles.restore(handle, resource)
     }
   }
@@ -69,7 +69,7 @@ test "a listing has just the handles that are held, and the number freed last is
 ) {
   var handles = HandleTable.new(100), held = List<Handle>(), freed = List<u32>()
 
-  // Each step is taken twice, so that runs of vacant slots get longer.
+  // Each step is taken twice, so that runs of vacant rows get longer.
   for index, step in List.filled(12, Step.insert) + steps.flat_map(step => [step, step]) {
     match step {
       :insert => if handles.insert(0, all_rights, 1 + index) is some(handle) {
@@ -84,6 +84,6 @@ test "a listing has just the handles that are held, and the number freed last is
     }
 
     expect handles.handles() == held.sorted_by(handle => handle.number)
-    expect handles.room() == 100 - held.size
+    expect handles.room_left() == 100 - held.size
   }
 }

@@ -132,7 +132,7 @@ pub fn Kernel.exit(edit self, process: Process) fails Refusal {
     @close(process, handle)
   }
 
-  @processes.end(process)
+  @processes.exit(process)
 }
 
 // Gives a process the first handle to a new resource. If it's refused, the resource is dropped.

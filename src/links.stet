@@ -39,7 +39,7 @@ internal fn Links.remove(edit self, from: u32, to: u32) {
   targets.counts.swap_remove(to)
   if targets.counts.is_empty() {
     @by_end.swap_remove(from)
-  } else if targets.peak.note_removal(targets.counts.size) {
+  } else if targets.peak.should_shrink(targets.counts.size) {
     targets.counts.shrink_to_fit()
   }
 }

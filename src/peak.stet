@@ -8,9 +8,10 @@ internal type Peak { size: Size = 0 }
 
 internal fn Peak.new() -> Peak { Peak {} }
 
-// Notes that an item has been removed, which leaves so many, and returns whether to shrink. That
-// waits until three quarters have gone, so that it only moves one item for every three removed.
-internal fn Peak.note_removal(edit self, left: Size) -> Bool {
+// Whether to shrink, now that a removal has left so many items. Ask after every removal, and shrink
+// if told to. It waits until three quarters have gone, so that only one item is moved for every
+// three that are removed.
+internal fn Peak.should_shrink(edit self, left: Size) -> Bool {
   claim never panics
 
   @size = max(@size, left)

@@ -10,7 +10,7 @@ test "shrinking keeps the room near the size, and moves few items" (runs: List<R
         room = max(room, size)
         size -= 1
         removed += 1
-        if peak.note_removal(size) {
+        if peak.should_shrink(size) {
           room = size
           moved += size
         }

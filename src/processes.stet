@@ -45,7 +45,7 @@ internal fn Processes.spawn(edit self, handle_limit: u32) -> Process {
 }
 
 // Ends a process that has no handles left.
-internal fn Processes.end(edit self, process: Process) {
+internal fn Processes.exit(edit self, process: Process) {
   proved require @is_running(process) and every handle: Handle { not @holds(process, handle) }
   claim @has_same_handles(old self)
   claim every each: Process {
@@ -104,13 +104,13 @@ internal fn Processes.handles(self, process: Process) -> List<Handle> {
   @table_of(process).handles()
 }
 
-internal fn Processes.slot_count(self, process: Process) -> Size { @table_of(process).slot_count() }
+internal fn Processes.row_count(self, process: Process) -> Size { @table_of(process).row_count() }
 
 internal fn Processes.room_left(self, process: Process) -> Size {
   proved require @is_running(process)
   claim result == @room(process)
 
-  @table_of(process).room()
+  @table_of(process).room_left()
 }
 
 // Returns none if the table is full.
@@ -131,21 +131,16 @@ internal fn Processes.insert(edit self, process: Process, id: u32, rights: Right
 }
 
 // Undoes the latest change, which has to be this handle's insert, and returns its resource's id.
-// The table keeps the slot only if it's one of the first kept_slots.
-internal fn Processes.retract(
-  edit self,
-  process: Process,
-  handle: Handle,
-  kept_slots: Size,
-) -> u32 {
-  proved require any before: Processes { @can_retract(before, process, handle, kept_slots) }
+// The table keeps the row only if it's one of the first kept_rows.
+internal fn Processes.retract(edit self, process: Process, handle: Handle, kept_rows: Size) -> u32 {
+  proved require any before: Processes { @can_retract(before, process, handle, kept_rows) }
   claim result == (old self).target(process, handle)
   claim every before: Processes {
-    if (old self).can_retract(before, process, handle, kept_slots) { identical(self, before) }
+    if (old self).can_retract(before, process, handle, kept_rows) { identical(self, before) }
   }
 
   @next_serial -= 1
-  @table_of(process).retract(handle, kept_slots)
+  @table_of(process).retract(handle, kept_rows)
 }
 
 internal fn Processes.remove(edit self, process: Process, handle: Handle) -> u32 {
@@ -239,10 +234,10 @@ internal spec fn Processes.room(self, process: Process) -> Int {
 internal spec fn Processes.is_new_after(
   self,
   process: Process,
-  slot_count: Int,
+  row_count: Int,
   serial: Int,
 ) -> Bool {
-  @table(process) is some(handles) and handles.is_new_after(slot_count, serial)
+  @table(process) is some(handles) and handles.is_new_after(row_count, serial)
 }
 
 // Whether these are the earlier processes, once one of them has been given a new handle.
@@ -273,7 +268,7 @@ internal spec fn Processes.removes(
     and @table(process) is some(now)
     and before.table(process) is some(was)
     and was.adds(now, handle, id)
-    and now.slot_count() == was.slot_count()
+    and now.row_count() == was.row_count()
     and @next_serial == before.next_serial
 }
 
@@ -282,11 +277,11 @@ spec fn Processes.can_retract(
   before: Processes,
   process: Process,
   handle: Handle,
-  kept_slots: Int,
+  kept_rows: Int,
 ) -> Bool {
   @target(process, handle) is some(id)
     and @inserts(before, process, handle, id)
-    and before.is_new_after(process, kept_slots, 1)
+    and before.is_new_after(process, kept_rows, 1)
 }
 
 spec fn Processes.changes_only(self, before: Processes, process: Process) -> Bool {
