@@ -3,6 +3,7 @@
 pub module
 
 import ./rights { Rights, no_rights }
+import ./row { Row, Span }
 
 // Names an open resource in one process. The number is what a message's bytes hold. It's never 0,
 // and it's reused once the handle has gone. The serial isn't reused, in any process, so a handle
@@ -16,16 +17,6 @@ pub type Handle {
 Handle is Equal
 
 internal type Serial = Int where it > 0
-
-// In an open row, link is the resource's id. A vacant one links to the next vacant row, and its
-// serial is 0 minus its depth, which is how many others were vacant when it was freed. A variant
-// would say the same, but this takes only 24 bytes.
-type Row { serial: Int, rights: Rights, link: u32, span: Span }
-
-// The indexes around an open row at which no other is open, so the next open one is at end. This
-// links the open rows in order, and lets a listing jump over the rest. A row that's freed keeps
-// its span, which is right again when it's reused, since all that were freed after it go first.
-data Span { start: u32, end: u32 }
 
 // The handle numbered n is in rows[n - 1]. The chain of vacant rows ends at rows.size, which is
 // where the table grows. With no open row, first_open is rows.size too.
@@ -51,16 +42,17 @@ internal fn HandleTable.new(limit: u32) -> HandleTable {
 // Returns the id of the handle's resource, if this table holds the handle.
 internal fn HandleTable.get(self, handle: Handle) -> u32? {
   row = try @rows.get(Int(handle.number) - 1)
-  if row.serial == handle.serial and row.rights == handle.rights { row.link } else { none }
+  if row.matches(handle.serial, handle.rights) { row.resource() } else { none }
 }
 
 // The other claims are written in terms of get, so this says what it has to mean.
-internal proof fn HandleTable.get_matches_the_row(self, handle: Handle, link: u32) {
-  claim (@get(handle) == link)
+internal proof fn HandleTable.get_matches_the_row(self, handle: Handle, resource: u32) {
+  claim (@get(handle) == resource)
     == (@rows.get(handle.number - 1) is some(row)
-      and row.serial == handle.serial
+      and row.is_open()
+      and row.serial() == handle.serial
       and row.rights == handle.rights
-      and row.link == link)
+      and row.resource() == resource)
 }
 
 internal fn HandleTable.find(self, number: u32) -> Handle? {
@@ -70,7 +62,7 @@ internal fn HandleTable.find(self, number: u32) -> Handle? {
   }
 
   row = try @rows.get(Int(number) - 1)
-  Handle { number, rights: row.rights, serial: try Serial.of(row.serial) }
+  if row.is_open() { handle_in(row, number) } else { none }
 }
 
 // Returns every handle, in order of number.
@@ -86,7 +78,7 @@ internal fn HandleTable.handles(self) -> List<Handle> {
       handles.has(handle) == (handle.number <= index and @get(handle) is not none)
     }
 
-    handles.push(Handle { number: u32(index + 1), rights: row.rights, serial: row.serial })
+    handles.push(handle_in(row, u32(index + 1)))
     index = row.span.end
   }
 
@@ -127,7 +119,7 @@ internal fn HandleTable.retract(edit self, handle: Handle, kept_rows: Size) -> u
 
   if handle.number <= kept_rows { return @remove(handle) }
   @first_vacant -= 1
-  @rows.remove(@first_vacant).link
+  @rows.remove(@first_vacant).resource()
 }
 
 // Removes a handle that this table holds, and returns the id of its resource.
@@ -136,12 +128,12 @@ internal fn HandleTable.remove(edit self, handle: Handle) -> u32 {
   claim (old self).adds(self, handle, result) and @rows.size == old @rows.size
 
   index = handle.number - 1
-  Row { link, span, .. } = @rows[index]
-  @rows[index] = Row { serial: -Int(@vacancies), rights: no_rights, link: @first_vacant, span }
+  (resource, span) = (@rows[index].resource(), @rows[index].span)
+  @rows[index] = Row.vacant(depth: @vacancies, next_vacant: @first_vacant, span)
   @vacancies += 1
   @first_vacant = index
   set_neighbors(edit @rows, edit @first_open, span, lower_end: span.end, upper_start: span.start)
-  link
+  resource
 }
 
 // Undoes the latest change, which has to be this handle's removal.
@@ -150,10 +142,10 @@ internal fn HandleTable.restore(edit self, handle: Handle, resource: u32) {
   claim @adds(old self, handle, resource) and @rows.size == old @rows.size
 
   index = @first_vacant
-  Row { link, span, .. } = @rows[index]
+  (next_vacant, span) = (@rows[index].next_vacant(), @rows[index].span)
   @rows[index] = open_row(handle, resource, span)
   @vacancies -= 1
-  @first_vacant = link
+  @first_vacant = next_vacant
   set_neighbors(edit @rows, edit @first_open, span, lower_end: index, upper_start: handle.number)
 }
 
@@ -178,8 +170,14 @@ internal fn HandleTable.room_left(self) -> Size {
 
 internal fn HandleTable.row_count(self) -> Size { @rows.size }
 
+fn handle_in(row: Row, number: u32) -> Handle {
+  proved require row.is_open()
+
+  Handle { number, rights: row.rights, serial: row.serial() }
+}
+
 fn open_row(handle: Handle, resource: u32, span: Span) -> Row {
-  Row { serial: handle.serial, rights: handle.rights, link: resource, span }
+  Row.open(handle.serial, handle.rights, resource, span)
 }
 
 // The table only grows when it has no vacant row, so a new one's span has just itself.
@@ -190,11 +188,11 @@ fn new_row(handle: Handle, resource: u32) -> Row {
 // The claims above are written in terms of these definitions, which are never compiled.
 
 // How many handles the table holds.
-internal spec fn HandleTable.size(self) -> Int { @rows.count(row => row.serial > 0) }
+internal spec fn HandleTable.size(self) -> Int { @rows.count(row => row.is_open()) }
 
 // How many handles name this resource.
 internal spec fn HandleTable.count_of(self, id: Int) -> Int {
-  @rows.count(row => row.serial > 0 and row.link == id)
+  @rows.count(row => row.is_open() and row.resource() == id)
 }
 
 // Whether this table holds what the other does, and one more handle, which names this resource.
@@ -225,7 +223,8 @@ spec fn HandleTable.fills_next_row(
 
   Span { start, end } = vacant.span
   @rows.size == other.rows.size
-    and vacant.link == @first_vacant
+    and not vacant.is_open()
+    and vacant.next_vacant() == @first_vacant
     and (if start > 0 {
       @first_open == other.first_open
     } else {
@@ -236,9 +235,9 @@ spec fn HandleTable.fills_next_row(
       if at == index {
         now == open_row(handle, resource, was.span)
       } else if at == start - 1 {
-        now.span.end == index and was == Row { ..now, span: Span { ..now.span, end } }
+        now.span.end == index and was == now.with_span(Span { ..now.span, end })
       } else if at == end {
-        now.span.start == index + 1 and was == Row { ..now, span: Span { ..now.span, start } }
+        now.span.start == index + 1 and was == now.with_span(Span { ..now.span, start })
       } else {
         now == was
       }
@@ -256,40 +255,43 @@ internal spec fn HandleTable.can_retract(self, handle: Handle, kept_rows: Int) -
 
 // Whether each row after the first so many holds a handle with at least this serial.
 internal spec fn HandleTable.is_new_after(self, row_count: Int, serial: Int) -> Bool {
-  row_count <= @rows.size
-    and every index, row in @rows { index < row_count or row.serial >= serial }
+  row_count <= @rows.size and every index, row in @rows {
+    index < row_count or (row.is_open() and row.serial() >= serial)
+  }
 }
 
 // Whether the chain from this index has every vacant row, the one that was freed last first.
 spec fn is_chain(rows: [Row], first: Int, vacancies: Int) -> Bool {
   has_depth(rows, first, vacancies - 1)
     and (every row in rows {
-      if row.serial <= 0 {
+      if not row.is_open() {
         row.rights == no_rights
-          and -row.serial < vacancies
-          and has_depth(rows, row.link, -row.serial - 1)
+          and row.depth() < vacancies
+          and has_depth(rows, row.next_vacant(), row.depth() - 1)
       }
     })
     and every j in 0..rows.size {
-      every i in 0..j { rows[i].serial > 0 or rows[i].serial != rows[j].serial }
+      every i in 0..j {
+        rows[i].is_open() or rows[j].is_open() or rows[i].depth() != rows[j].depth()
+      }
     }
 }
 
 // Whether a vacant row with this depth is at the index. The chain's end has the depth -1.
 spec fn has_depth(rows: [Row], index: Int, depth: Int) -> Bool {
   if depth < 0 { return depth == -1 and index == rows.size }
-  0 <= index < rows.size and rows[index].serial == -depth
+  0 <= index < rows.size and not rows[index].is_open() and rows[index].depth() == depth
 }
 
 // Whether one row is vacant, and will still be when the other is next open.
 spec fn is_vacant_for(row: Row, other: Row) -> Bool {
-  row.serial <= 0 and (other.serial > 0 or other.serial < row.serial)
+  not row.is_open() and (other.is_open() or other.depth() > row.depth())
 }
 
 spec fn have_right_spans(rows: [Row], first_open: Int) -> Bool {
   first_open <= rows.size
     and (every at, row in rows {
-      if at <= first_open { (row.serial > 0) == (at == first_open) }
+      if at <= first_open { row.is_open() == (at == first_open) }
     })
     and every index in 0..rows.size { has_right_span(rows, index) }
 }
@@ -314,8 +316,6 @@ internal proof fn HandleTable.counts_its_handles(self) {
   }
 
   prove every index, row in @rows {
-    if row.serial > 0 {
-      @get(Handle { number: u32(index + 1), rights: row.rights, serial: row.serial }) == row.link
-    }
+    if row.is_open() { @get(handle_in(row, u32(index + 1))) == row.resource() }
   }
 }
