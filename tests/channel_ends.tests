@@ -3,7 +3,7 @@
 import handles { Kernel, Layout, Refusal, Status, all_rights, anywhere, may_read, no_rights }
 import handles { Message, Transfer }
 import /src/kernel { snapshot }
-import ./helpers { message_of, refusal_of }
+import ./helpers { message_of, try_deliver }
 
 test "a channel is two resources, and needs room for both" {
   var kernel = Kernel<Text>.new()
@@ -47,7 +47,7 @@ test "an end closes with its last handle, even in a direct delivery" {
   transfer = each(Transfer.all)
   var message = message_of([(far, transfer)])
 
-  expect refusal_of(edit kernel, ann, edit message, bo, each(anywhere, Layout.of([]))) is none
+  expect try_deliver(edit kernel, ann, edit message, bo, each(anywhere, Layout.of([]))) is none
   expect kernel.status(ann, near) == Status { waiting_count: 0, is_peer_closed: transfer is :move }
 }
 

@@ -3,7 +3,7 @@
 
 import handles { Field, Handle, Kernel, Layout, Message, Process, Refusal, Rights, Transfer }
 import handles { all_rights, anywhere, may_duplicate, may_read, may_transfer, may_write, no_rights }
-import ./helpers { held, message_of, refusal_of }
+import ./helpers { held, message_of, try_deliver }
 
 // Returns a new process, and its handle numbered 0x010203.
 fn spawn_crowded(edit kernel: Kernel<Text>) -> (Process, Handle) {
@@ -18,7 +18,7 @@ test "all of a large number is rewritten, zeroed or put back" {
   bo = kernel.spawn(handle_limit: 1)
   var message = message_of([(last, :duplicate), (last, :duplicate)])
 
-  expect refusal_of(edit kernel, ann, edit message, bo)?.reason == :table_full
+  expect try_deliver(edit kernel, ann, edit message, bo)?.reason == :table_full
   expect message.bytes == [3, 2, 1, 0, 3, 2, 1, 0]
 
   received = kernel.deliver(ann, edit message, bo, Layout.of([Field.at(0)]))

@@ -1,5 +1,5 @@
 import handles { Kernel, Message, Process, Received, Refusal, anywhere, may_read, may_transfer }
-import ./helpers { held, refusal_of }
+import ./helpers { held, try_deliver }
 
 // Gives a process the message "to:", a pipe, "+" and a log that it may only read and pass on.
 fn receive_sample(edit kernel: Kernel<Text>, receiver: Process) -> Received {
@@ -37,7 +37,7 @@ test "a slice that's refused leaves its handles in the original" {
   server = kernel.spawn()
   kernel.consume(receive_sample(edit kernel, proxy), (edit lent, edit received) => {
     var message = received.slice(0, 12, :duplicate)
-    refused = refusal_of(edit lent, proxy, edit message, server)
+    refused = try_deliver(edit lent, proxy, edit message, server)
     expect refused == Refusal { reason: :missing_rights, offset: 8 }
     expect held(lent, proxy) == ["pipe", "log"] and held(lent, server) == []
   })
@@ -82,7 +82,7 @@ test "a slice that outlives its original is refused, and nothing leaks" {
 
   expect kernel.resource_count() == 0
   for name in ["reuses one number", "reuses the other"] { _ = kernel.open(proxy, name) }
-  expect refusal_of(edit kernel, proxy, edit late, server)
+  expect try_deliver(edit kernel, proxy, edit late, server)
     == Refusal { reason: :bad_handle, offset: 3 }
 }
 
@@ -95,17 +95,17 @@ test "a slice with a handle that has gone is refused, until that one is taken ou
       lent.close(proxy, received.handle_at(3) else panic("the pipe is in the message"))
     } else {
       var first = received.slice(3, 7, :move)
-      expect refusal_of(edit lent, proxy, edit first, server) is none
+      expect try_deliver(edit lent, proxy, edit first, server) is none
     }
 
     _ = lent.open(proxy, "newer")
     var whole = received.slice(0, 12, :move)
-    expect refusal_of(edit lent, proxy, edit whole, server)
+    expect try_deliver(edit lent, proxy, edit whole, server)
       == Refusal { reason: :bad_handle, offset: 3 }
 
     _ = received.take_handle(3)
     whole = received.slice(0, 12, :move)
-    expect refusal_of(edit lent, proxy, edit whole, server) is none
+    expect try_deliver(edit lent, proxy, edit whole, server) is none
   })
 
   expect held(kernel, proxy) == ["newer"] and kernel.resource_count() == 1

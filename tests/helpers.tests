@@ -17,15 +17,21 @@ pub fn message_of(parts: [(Handle, Transfer)]) -> Message {
   message
 }
 
-// Returns why a delivery is refused. If it isn't, the message is discarded on arrival.
-pub fn refusal_of(
+// Returns why a delivery is refused, and checks that the refusal has changed nothing. If it isn't
+// refused, the message is discarded on arrival.
+pub fn try_deliver(
   edit kernel: Kernel<Text>,
   sender: Process,
   edit message: Message,
   receiver: Process,
   layout: Layout = anywhere,
 ) -> Refusal? {
-  received = kernel.deliver(sender, edit message, receiver, layout) catch refusal { return refusal }
+  before = (snapshot(kernel), message)
+  received = kernel.deliver(sender, edit message, receiver, layout) catch refusal {
+    expect (snapshot(kernel), message) == before
+    return refusal
+  }
+
   kernel.discard(received)
   none
 }
@@ -107,6 +113,15 @@ pub fn try_receive(
   kernel.discard(received)
   :got(bytes)
 }
+
+pub port Files {
+  close(id: Int)
+}
+
+// A resource whose cleanup a test can see.
+pub unique type File { id: Int } cleanup Files.close(id)
+
+pub fn File.new(id: Int) -> File { File { id } }
 
 // Measures work in the test runner's steps, which are the same on every machine.
 pub fn steps_so_far() -> Int {

@@ -1,5 +1,5 @@
 import handles { Field, Kernel, Layout, Refusal, may_read, may_write }
-import ./helpers { message_of }
+import ./helpers { File, Files, message_of }
 
 test "a resource is reached only with the rights that its handle has" {
   var kernel = Kernel<Text>.new()
@@ -38,17 +38,11 @@ test "closing a handle twice doesn't close the one that took its number" {
   expect kernel.resource(process, second, may_read) == "second" and kernel.resource_count() == 1
 }
 
-port Files {
-  close(id: Int)
-}
-
-unique type File { id: Int } cleanup Files.close(id)
-
 test "a resource's cleanup runs when it's closed, or when its process exits" {
   var kernel = Kernel<File>.new()
   process = kernel.spawn()
-  first = kernel.open(process, File { id: 1 })
-  _ = kernel.open(process, File { id: 2 })
+  first = kernel.open(process, File(1))
+  _ = kernel.open(process, File(2))
   expect Files.close never called
 
   kernel.close(process, first)
@@ -63,8 +57,8 @@ test "a resource's cleanup runs when it's closed, or when its process exits" {
 test "a refused open drops its resource, and a kernel that's dropped closes the rest" {
   var kernel = Kernel<File>.new()
   process = kernel.spawn(handle_limit: 1)
-  _ = kernel.open(process, File { id: 1 })
-  expect kernel.open(process, File { id: 2 }) fails Refusal { reason: :table_full, .. }
+  _ = kernel.open(process, File(1))
+  expect kernel.open(process, File(2)) fails Refusal { reason: :table_full, .. }
   expect Files.close.calls.map(call => call.args.id) == [2]
 
   _ = take kernel
@@ -74,7 +68,7 @@ test "a refused open drops its resource, and a kernel that's dropped closes the 
 test "a delivery runs a cleanup only when it succeeds, and only for a last handle" {
   var kernel = Kernel<File>.new()
   (ann, bo) = (kernel.spawn(), kernel.spawn(handle_limit: 1))
-  files = List.filled_by(3, id => kernel.open(ann, File { id }))
+  files = List.filled_by(3, id => kernel.open(ann, File(id)))
   var message = message_of([(files[0], :move), (files[1], :duplicate), (files[2], :move)])
 
   too_many = Layout.of([Field.at(4), Field.at(8)])

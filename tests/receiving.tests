@@ -3,7 +3,7 @@
 import handles { Field, Handle, Kernel, Layout, Message, Process, Refusal, Status, anywhere }
 import handles { may_read, may_write }
 import /src/kernel { snapshot }
-import ./helpers { give, held, message_of, refusal_of, saying, slot_at, try_receive, try_send }
+import ./helpers { give, held, message_of, try_deliver, saying, slot_at, try_receive, try_send }
 
 // The client holds end c of a channel, and the server holds end s, as its number 1.
 type Scene { kernel: Kernel<Text>, client: Process, server: Process, c: Handle, s: Handle }
@@ -141,7 +141,7 @@ test "an end outlives one of its holders, and closes in an unknown field" {
   expect try_receive(edit kernel, worker, shared_end) == :got([2, 0, 0, 0])
 
   var message = message_of([(shared_end, :move)])
-  expect refusal_of(edit kernel, worker, edit message, client, Layout.of([])) is none
+  expect try_deliver(edit kernel, worker, edit message, client, Layout.of([])) is none
   expect kernel.resource_count() == 2
   expect kernel.handles(client) == [c] and held(kernel, worker) == ["A"]
   expect kernel.status(client, c).is_peer_closed

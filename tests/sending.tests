@@ -2,7 +2,7 @@
 
 import handles { Handle, Kernel, Message, Process, Refusal, Transfer, all_rights, may_duplicate }
 import handles { anywhere, may_transfer, may_write }
-import ./helpers { message_of, refusal_of, try_send }
+import ./helpers { File, Files, message_of, try_deliver, try_send }
 
 fn loop_at(offset: Int) -> Refusal { Refusal { reason: :loop, offset } }
 
@@ -87,21 +87,15 @@ test "a send finds the fault in a side table that a delivery does" (listed: [Lis
   twins = assorted_handles(edit kernel, bo)
   var twin = copy message
   for edit entry in twin.entries { entry.handle = twins[entry.handle.number - 3] }
-  expect try_send(edit kernel, ann, near, message) == refusal_of(edit kernel, bo, edit twin, ann)
+  expect try_send(edit kernel, ann, near, message) == try_deliver(edit kernel, bo, edit twin, ann)
 }
-
-port Files {
-  close(id: Int)
-}
-
-unique type File { id: Int } cleanup Files.close(id)
 
 test "a cleanup runs when the outermost end closes, or the kernel is dropped" {
   var kernel = Kernel<File>.new()
   (ann, bo) = (kernel.spawn(), kernel.spawn())
   (inner_near, inner_far) = kernel.open_channel(ann, 2)
   (outer_near, outer_far) = kernel.open_channel(ann, 2)
-  (first, second) = (kernel.open(ann, File { id: 1 }), kernel.open(ann, File { id: 2 }))
+  (first, second) = (kernel.open(ann, File(1)), kernel.open(ann, File(2)))
   var message = message_of([(first, :duplicate), (first, :move), (second, :duplicate)])
   kernel.send(ann, inner_near, edit message)
   message = message_of([(inner_far, :move)])

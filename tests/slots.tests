@@ -1,8 +1,7 @@
 // A slot holds only a handle, so a receiver can trust the number that it reads there.
 
 import handles { Field, Kernel, Layout, Message, Process, Refusal, anywhere }
-import /src/kernel { snapshot }
-import ./helpers { held, message_of, refusal_of }
+import ./helpers { held, message_of, try_deliver }
 
 // A client, and a server whose handle number 1 is a secret.
 type Scene { kernel: Kernel<Text>, client: Process, server: Process }
@@ -14,12 +13,8 @@ fn Scene.new(server_limit: u32 = 9) -> Scene {
   Scene { kernel, client, server }
 }
 
-// Returns why the server refuses a message, and checks that the refusal has changed nothing.
 fn Scene.refusal(edit self, take message: Message, fields: [Field]) -> Refusal? {
-  before = (snapshot(@kernel), message)
-  refusal = try refusal_of(edit @kernel, @client, edit message, @server, Layout.of(fields))
-  expect (snapshot(@kernel), message) == before
-  refusal
+  try_deliver(edit @kernel, @client, edit message, @server, Layout.of(fields))
 }
 
 // Returns the bytes that the server gets, and the offsets of their handles.
@@ -50,7 +45,8 @@ test "a proxy can't forward plain data into a slot" {
   var message = Message { bytes: concat(["head", [1, 0, 0, 0]]) }
   kernel.consume(kernel.deliver(client, edit message, proxy, anywhere), (edit lent, edit whole) => {
     var slice = whole.slice(4, 8, :move)
-    expect refusal_of(edit lent, proxy, edit slice, server, Layout.of([Field.at(0)])) == bad_slot(0)
+    expect try_deliver(edit lent, proxy, edit slice, server, Layout.of([Field.at(0)]))
+      == bad_slot(0)
   })
 }
 

@@ -1,7 +1,7 @@
 import handles { Handle, Kernel, Process, Refusal, anywhere, may_read }
 import sim
 import tasks
-import ./helpers { held, message_of, refusal_of }
+import ./helpers { held, message_of, try_deliver }
 
 test "a handle or a process of another kernel is refused" {
   var here = Kernel<Text>.new(), there = Kernel<Text>.new()
@@ -12,14 +12,14 @@ test "a handle or a process of another kernel is refused" {
   expect here.resource(ann, foreign, may_read) fails Refusal { reason: :bad_handle, .. }
   expect here.close(ann, foreign) fails Refusal { reason: :bad_handle, .. }
   var message = message_of([(foreign, :move)])
-  expect refusal_of(edit here, ann, edit message, ann)?.reason == :bad_handle
+  expect try_deliver(edit here, ann, edit message, ann)?.reason == :bad_handle
 
   expect here.resource(stranger, foreign, may_read) fails Refusal { reason: :no_such_process, .. }
   expect here.find_handle(stranger, 1) fails Refusal { reason: :no_such_process, .. }
   expect here.open(stranger, "more") fails Refusal { reason: :no_such_process, .. }
   expect here.exit(stranger) fails Refusal { reason: :no_such_process, .. }
   message = message_of([(own, :move)])
-  expect refusal_of(edit here, ann, edit message, stranger)?.reason == :no_such_process
+  expect try_deliver(edit here, ann, edit message, stranger)?.reason == :no_such_process
 
   expect held(here, ann) == ["own"] and held(there, stranger) == ["foreign"]
 }

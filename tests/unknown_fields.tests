@@ -1,6 +1,5 @@
 import handles { Field, Kernel, Layout, Refusal }
-import /src/kernel { snapshot }
-import ./helpers { held, message_of, refusal_of }
+import ./helpers { held, message_of, try_deliver }
 
 test "handles in unknown fields are closed, and take no room in the receiver" {
   var kernel = Kernel<Text>.new()
@@ -25,10 +24,9 @@ test "a handle in an unknown field survives a refused delivery" {
   bo = kernel.spawn(handle_limit: 0)
   var message = message_of([(kernel.open(ann, "unknown"), :move), (kernel.open(ann, "b"), :move)])
 
-  before = (snapshot(kernel), message)
-  refused = refusal_of(edit kernel, ann, edit message, bo, Layout.of([Field.at(4)]))
+  refused = try_deliver(edit kernel, ann, edit message, bo, Layout.of([Field.at(4)]))
   expect refused == Refusal { reason: :table_full, offset: 4 }
-  expect (snapshot(kernel), message) == before and held(kernel, ann) == ["unknown", "b"]
+  expect held(kernel, ann) == ["unknown", "b"]
 }
 
 test "an unknown field can't be used to close another process's handle" {
@@ -38,6 +36,6 @@ test "an unknown field can't be used to close another process's handle" {
   _ = kernel.open(ann, "Ann's")
   var message = message_of([(kernel.open(bo, "Bo's"), :move)])
 
-  refused = refusal_of(edit kernel, ann, edit message, bo, Layout.of([]))
+  refused = try_deliver(edit kernel, ann, edit message, bo, Layout.of([]))
   expect refused == Refusal { reason: :bad_handle, offset: 0 } and kernel.resource_count() == 2
 }

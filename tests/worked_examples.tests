@@ -1,7 +1,7 @@
 // Longer stories, each of which pins down answers that several parts of the package give together.
 
 import handles { Field, Handle, Kernel, Layout, Message, Process, Refusal, anywhere, may_read }
-import ./helpers { held, message_of, refusal_of, slot_at, try_pass, try_receive, try_send }
+import ./helpers { held, message_of, try_deliver, slot_at, try_pass, try_receive, try_send }
 
 fn numbers(kernel: Kernel<Text>, process: Process) -> List<u32> {
   kernel.handles(process).map(handle => handle.number) catch e { panic("{e}") }
@@ -16,9 +16,9 @@ test "a delivery finds a full receiver before a later stale handle, and a send n
   var message = message_of([(a, :move), (b, :move)])
 
   stale = Refusal { reason: :bad_handle, offset: 4 }
-  expect refusal_of(edit kernel, client, edit message, server)
+  expect try_deliver(edit kernel, client, edit message, server)
     == Refusal { reason: :table_full, offset: 0 }
-  expect refusal_of(edit kernel, client, edit message, server, Layout.of([])) == stale
+  expect try_deliver(edit kernel, client, edit message, server, Layout.of([])) == stale
   expect try_send(edit kernel, client, near, message) == stale
   expect kernel.handles(client) == [near, far, a]
 }
@@ -32,12 +32,12 @@ test "an entry's bytes are checked before its rights, and those before its handl
   var message = message_of([(stale, :move)])
 
   unpermitted = Refusal { reason: :missing_rights, offset: 0 }
-  expect refusal_of(edit kernel, client, edit message, server) == unpermitted
+  expect try_deliver(edit kernel, client, edit message, server) == unpermitted
   expect try_send(edit kernel, client, near, message) == unpermitted
 
   message.bytes[0] = 9
   overwritten = Refusal { reason: :not_a_handle, offset: 0 }
-  expect refusal_of(edit kernel, client, edit message, server) == overwritten
+  expect try_deliver(edit kernel, client, edit message, server) == overwritten
   expect try_send(edit kernel, client, near, message) == overwritten
 }
 
@@ -46,7 +46,7 @@ test "a full process that delivers to itself has only the room that earlier entr
   process = kernel.spawn(handle_limit: 2)
   (a, b) = (kernel.open(process, "A"), kernel.open(process, "B"))
   var message = message_of([(a, :duplicate), (b, :move)])
-  expect refusal_of(edit kernel, process, edit message, process, slot_at(0))
+  expect try_deliver(edit kernel, process, edit message, process, slot_at(0))
     == Refusal { reason: :table_full, offset: 0 }
 
   message = message_of([(b, :move), (a, :duplicate)])
@@ -65,7 +65,7 @@ test "a refused delivery doesn't change the order in which numbers are reused" {
   for name in ["A", "B", "C"] { message.add_handle(kernel.open(client, name), :move) }
   message.add_bytes([1])
 
-  expect refusal_of(edit kernel, client, edit message, server, Layout.of([Field.array(0, 4)]))
+  expect try_deliver(edit kernel, client, edit message, server, Layout.of([Field.array(0, 4)]))
     == Refusal { reason: :bad_slot, offset: 12 }
   expect numbers(kernel, server) == [2]
 
