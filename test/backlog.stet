@@ -57,7 +57,7 @@ fn drain_while_sending() {
 fn send_number(edit scene: Scene, end: Handle, number: Int) {
   var message = Message {}
   message.bytes.put_le32(u32(number))
-  scene.kernel.send(scene.process, end, edit message)
+  scene.send_message(end, message)
 }
 
 fn main() {

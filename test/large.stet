@@ -2,12 +2,9 @@
 // quadratic time would keep this from finishing.
 
 import handles { Field, Kernel, Layout, Message, anywhere, handle_size, no_rights }
+import ./scene { check }
 
 const count = 1_000_000
-
-fn check(holds: Bool, what: Str) {
-  if not holds { panic("expected that {what}") }
-}
 
 fn main() {
   var kernel = Kernel<Int>.new(), message = Message {}

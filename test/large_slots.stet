@@ -2,12 +2,9 @@
 // once for each array that it's in, or if slots past the message's end took time.
 
 import handles { Field, Kernel, Layout, Message, Refusal, handle_size }
+import ./scene { check }
 
 const count = 1_000_000
-
-fn check(holds: Bool, what: Str) {
-  if not holds { panic("expected that {what}") }
-}
 
 fn main() {
   var kernel = Kernel<Int>.new(), message = Message {}

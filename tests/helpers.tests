@@ -89,6 +89,12 @@ pub fn give(
     else panic("the handle didn't arrive")
 }
 
+// Makes a channel with a capacity of 2, and gives its second end to another process.
+pub fn connect(edit kernel: Kernel<Text>, maker: Process, other: Process) -> (Handle, Handle) {
+  (near, far) = kernel.open_channel(maker, 2)
+  (near, give(edit kernel, maker, far, other))
+}
+
 pub fn saying(bytes: [u8]) -> Message { Message { bytes } }
 
 pub fn slot_at(offset: Size) -> Layout { Layout.of([Field.at(offset)]) }

@@ -1,8 +1,9 @@
 // Draws backlogs that come and go at one end after another, and measures the memory that's left.
 
-import handles { Handle, Kernel, Message, Process, anywhere }
+import handles { Handle, Message, anywhere }
 import runtime
 import tasks
+import /test/scene { Channel, Scene }
 import ./helpers { message_of, saying }
 
 const backlog = 2000
@@ -16,32 +17,24 @@ type Drain = receive | skip | pass_on
 // How many messages are left.
 type Few = Int where 0 <= it <= 100
 
-type Scene { kernel: Kernel<Text>, process: Process }
-
-fn Scene.open(edit self) -> (Handle, Handle) { @kernel.open_channel(@process, backlog) }
-
-fn Scene.send(edit self, end: Handle, take message: Message) {
-  @kernel.send(@process, end, edit message)
-}
-
-fn Scene.message(edit self, cargo: Cargo, others: [(Handle, Handle)], index: Int) -> Message {
+fn message_with(edit scene: Scene, cargo: Cargo, others: [Channel], index: Int) -> Message {
   match cargo {
     :nothing => Message {}
     :bytes => saying("hello")
-    :resource => message_of([(@kernel.open(@process, "file"), :move)])
-    :same_end => message_of([(others[0].1, :duplicate)])
-    :other_ends => message_of([(others[index].1, :duplicate)])
+    :resource => message_of([(scene.kernel.open(scene.process, index), :move)])
+    :same_end => message_of([(others[0].far, :duplicate)])
+    :other_ends => message_of([(others[index].far, :duplicate)])
   }
 }
 
-fn Scene.drain(edit self, end: Handle, how: Drain) {
+fn drain(edit scene: Scene, end: Handle, how: Drain) {
   match how {
-    :receive => @kernel.discard(@kernel.receive(@process, end, anywhere))
-    :skip => @kernel.skip(@process, end)
+    :receive => scene.kernel.discard(scene.kernel.receive(scene.process, end, anywhere))
+    :skip => scene.kernel.skip(scene.process, end)
     :pass_on => {
-      (near, far) = @open()
-      @kernel.pass_on(@process, end, near)
-      for bin in [near, far] { @kernel.close(@process, bin) }
+      Channel { near, far } = scene.open_channel(backlog)
+      scene.kernel.pass_on(scene.process, end, near)
+      for bin in [near, far] { scene.kernel.close(scene.process, bin) }
     }
   }
 }
@@ -52,13 +45,11 @@ fn memory_left() -> Int {
 
 // Returns the bytes that each new channel keeps after its turn. The first turn isn't counted, since
 // the kernel's own tables grow then.
-fn kept_by_each(turn: concurrent fn(edit Scene, (Handle, Handle), [(Handle, Handle)])) -> Int {
+fn kept_by_each(turn: concurrent fn(edit Scene, Channel, [Channel])) -> Int {
   tasks.isolated(limits: tasks.Limits { memory: 1 << 30 }, () => {
-    var kernel = Kernel<Text>.new()
-    process = kernel.spawn()
-    var scene = Scene { kernel, process }
-    others = List.filled_by(backlog, _ => scene.open())
-    channels = List.filled_by(1 + end_count, _ => scene.open())
+    var scene = Scene()
+    others = List.filled_by(backlog, _ => scene.open_channel(backlog))
+    channels = List.filled_by(1 + end_count, _ => scene.open_channel(backlog))
 
     turn(edit scene, channels[0], others)
     before = memory_left()
@@ -75,18 +66,24 @@ fn kept_by_each(turn: concurrent fn(edit Scene, (Handle, Handle), [(Handle, Hand
 fn allowance(left: Int) -> Int { 8000 + 1000 * left }
 
 test "an end's memory follows what waits there now" (cargo: Cargo, how: Drain, left: Few) {
-  kept = kept_by_each((edit scene, (near, far), others) => {
-    for index in 0..backlog { scene.send(near, scene.message(cargo, others, index)) }
-    for _ in left..backlog { scene.drain(far, how) }
+  kept = kept_by_each((edit scene, channel, others) => {
+    for index in 0..backlog {
+      scene.send_message(channel.near, message_with(edit scene, cargo, others, index))
+    }
+
+    for _ in left..backlog { drain(edit scene, channel.far, how) }
   })
 
   expect kept <= allowance(left)
 }
 
 test "it also follows how many other ends it waits at now" (left: Few) {
-  kept = kept_by_each((edit scene, (_, far), others) => {
-    for (near, _) in others { scene.send(near, message_of([(far, :duplicate)])) }
-    for (_, other) in others[left..] { scene.kernel.skip(scene.process, other) }
+  kept = kept_by_each((edit scene, channel, others) => {
+    for other in others {
+      expect scene.send(other.near, channel.far, :duplicate) is none
+    }
+
+    for other in others[left..] { scene.kernel.skip(scene.process, other.far) }
   })
 
   expect kept <= allowance(left)

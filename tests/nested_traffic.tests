@@ -1,11 +1,9 @@
 // Draws two large groups of nested ends, and traffic that sends ends of one into the other.
 
-import handles { Handle, Kernel, Process, Transfer }
+import handles { Handle, Transfer }
 import random
+import /test/scene { Channel, Scene }
 import ./helpers { message_of, steps_so_far }
-
-// What's sent on near waits at far.
-data Channel { near: Handle, far: Handle }
 
 // Which of a group's earlier ends a new one is nested with.
 type Shape = fan | chain | tree
@@ -16,45 +14,32 @@ type Choice = first | last | any
 data Plan { shape: Shape, choice: Choice }
 
 // An end of the outer group waits in later ones, and an end of the inner group in an earlier one.
-type Traffic {
-  kernel: Kernel<Text>,
-  process: Process,
-  rng: random.Rng,
-  outer: List<Channel> = [],
-  inner: List<Channel> = [],
-}
-
-fn Traffic.open(edit self) -> Channel {
-  (near, far) = @kernel.open_channel(@process, Int.max_value())
-  Channel { near, far }
-}
+type Traffic { scene: Scene, rng: random.Rng, outer: List<Channel> = [], inner: List<Channel> = [] }
 
 fn Traffic.nest(edit self, outer: Channel, inner: Channel) {
-  var message = message_of([(inner.far, :duplicate)])
-  @kernel.send(@process, outer.near, edit message)
+  expect @scene.send(outer.near, inner.far, :duplicate) is none
 }
 
 // Sends an end, which may come with a resource and with a new end that has another inside it.
 fn Traffic.send(edit self, destination: Channel, sent: Channel) {
   var parts: List<(Handle, Transfer)> = [(sent.far, :duplicate)]
-  if @rng.below(2) == 0 { parts.push((@kernel.open(@process, "file"), :move)) }
+  if @rng.below(2) == 0 { parts.push((@scene.kernel.open(@scene.process, 0), :move)) }
   if @rng.below(2) == 0 {
-    extra = @open()
-    @nest(extra, @open())
+    extra = @scene.open_channel()
+    @nest(extra, @scene.open_channel())
     parts.push((extra.far, :move))
   }
 
   @rng.shuffle(edit parts)
-  var message = message_of(parts)
-  @kernel.send(@process, destination.near, edit message)
+  @scene.send_message(destination.near, message_of(parts))
 }
 
 // Has two groups that are joined wait inside a longer chain, and then parts them.
 fn Traffic.bury(edit self) {
-  (destination, chain) = (@outer[0], List.filled_by(4 * @outer.size, _ => @open()))
+  (destination, chain) = (@outer[0], List.filled_by(4 * @outer.size, _ => @scene.open_channel()))
   for index in 1..chain.size { @nest(chain[index], chain[index - 1]) }
   @nest(chain[0], destination)
-  @kernel.skip(@process, destination.far)
+  @scene.kernel.skip(@scene.process, destination.far)
 }
 
 fn choose(edit rng: random.Rng, group: [Channel], choice: Choice) -> Channel {
@@ -73,10 +58,10 @@ table growing_point(shape: Shape) -> Choice {
 
 // Adds an end to each group. It may be nested with another new one already.
 fn Traffic.grow(edit self, outer_shape: Shape, inner_shape: Shape) {
-  (around, inside) = (@open(), @open())
+  (around, inside) = (@scene.open_channel(), @scene.open_channel())
   if @rng.below(4) == 0 {
-    @nest(@open(), around)
-    @nest(inside, @open())
+    @nest(@scene.open_channel(), around)
+    @nest(inside, @scene.open_channel())
   }
 
   @nest(around, choose(edit @rng, @outer, growing_point(outer_shape)))
@@ -87,16 +72,15 @@ fn Traffic.grow(edit self, outer_shape: Shape, inner_shape: Shape) {
 
 // Returns the steps that the traffic takes, once each group has this many ends.
 fn work(size: Int, outer: Plan, inner: Plan, is_buried: Bool, is_taken: Bool, seed: Int) -> Int {
-  var kernel = Kernel<Text>.new()
-  process = kernel.spawn()
-  var traffic = Traffic { kernel, process, rng: random.new(seed) }
-  traffic.outer.push(traffic.open())
-  traffic.inner.push(traffic.open())
+  var traffic = Traffic { scene: Scene(), rng: random.new(seed) }
+  process = traffic.scene.process
+  traffic.outer.push(traffic.scene.open_channel())
+  traffic.inner.push(traffic.scene.open_channel())
   if is_buried { traffic.nest(traffic.outer[0], traffic.inner[0]) }
   for _ in 1..size { traffic.grow(outer.shape, inner.shape) }
   if is_buried { traffic.bury() }
 
-  (router, start) = (traffic.open(), steps_so_far())
+  (router, start) = (traffic.scene.open_channel(), steps_so_far())
   for _ in 0..size {
     destination = choose(edit traffic.rng, traffic.outer, outer.choice)
     sent = choose(edit traffic.rng, traffic.inner, inner.choice)
@@ -104,10 +88,10 @@ fn work(size: Int, outer: Plan, inner: Plan, is_buried: Bool, is_taken: Bool, se
       traffic.send(destination, sent)
     } else {
       traffic.send(router, sent)
-      traffic.kernel.pass_on(process, router.far, destination.near)
+      traffic.scene.kernel.pass_on(process, router.far, destination.near)
     }
 
-    if is_taken { traffic.kernel.skip(process, destination.far) }
+    if is_taken { traffic.scene.kernel.skip(process, destination.far) }
     if traffic.rng.below(4) == 0 { traffic.grow(outer.shape, inner.shape) }
   }
 

@@ -2,11 +2,13 @@
 
 import handles { Field, Handle, Kernel, Layout, Message, Process, Refusal, Status }
 import handles { all_rights, may_read, may_transfer, may_write }
-import ./helpers { give, held, message_of, saying, slot_at, try_pass, try_receive, try_send }
+import ./helpers {
+  connect, give, held, message_of, saying, slot_at, try_pass, try_receive, try_send,
+}
 
 // One channel joins the client's c to the router's s, and another the router's x to the worker's y.
 // The router has no room for a third handle.
-type Scene {
+type Route {
   kernel: Kernel<Text>,
   client: Process,
   router: Process,
@@ -17,19 +19,17 @@ type Scene {
   y: Handle,
 }
 
-fn Scene.new() -> Scene {
+fn Route.new() -> Route {
   var kernel = Kernel<Text>.new()
   (client, router, worker) = (kernel.spawn(), kernel.spawn(2), kernel.spawn())
-  (x, worker_end) = kernel.open_channel(router, 2)
-  y = give(edit kernel, router, worker_end, worker)
-  (c, router_end) = kernel.open_channel(client, 2)
-  s = give(edit kernel, client, router_end, router)
+  (x, y) = connect(edit kernel, router, worker)
+  (c, s) = connect(edit kernel, client, router)
   expect y.number == 1
-  Scene { kernel, client, router, worker, c, s, x, y }
+  Route { kernel, client, router, worker, c, s, x, y }
 }
 
 test "a full router passes on a request whose handle may only be read" {
-  var Scene { kernel, client, router, worker, c, s, x, y } = Scene(), message = saying("show")
+  var Route { kernel, client, router, worker, c, s, x, y } = Route(), message = saying("show")
   message.add_handle(kernel.open(client, "A"), :duplicate, may_read)
   message.add_handle(kernel.open(client, "B"), :move)
   kernel.send(client, c, edit message)
@@ -49,7 +49,7 @@ test "a full router passes on a request whose handle may only be read" {
 }
 
 test "a message goes last in the worker's queue, and stays first if that's full" {
-  var Scene { kernel, client, router, worker, c, s, x, y } = Scene()
+  var Route { kernel, client, router, worker, c, s, x, y } = Route()
   for word in ["one", "two"] {
     expect try_send(edit kernel, client, c, saying(word)) is none
   }
@@ -69,7 +69,7 @@ test "a message goes last in the worker's queue, and stays first if that's full"
 }
 
 test "a worker answers the client on an end that was passed on" {
-  var Scene { kernel, client, router, worker, c, s, x, y } = Scene(), request = saying("ask")
+  var Route { kernel, client, router, worker, c, s, x, y } = Route(), request = saying("ask")
   (r, q) = kernel.open_channel(client, 2)
   request.add_handle(q, :move, may_write)
   kernel.send(client, c, edit request)
@@ -83,7 +83,7 @@ test "a worker answers the client on an end that was passed on" {
 }
 
 test "a closed worker is the reason only while a message waits" {
-  var Scene { kernel, client, router, worker, c, s, x, y } = Scene()
+  var Route { kernel, client, router, worker, c, s, x, y } = Route()
   expect try_send(edit kernel, client, c, message_of([(kernel.open(client, "A"), :move)])) is none
   kernel.close(worker, y)
   expect try_pass(edit kernel, router, s, x) == Refusal { reason: :closed }
@@ -94,7 +94,7 @@ test "a closed worker is the reason only while a message waits" {
 }
 
 test "the first end has to be one that may read and transfer, and then the second may write" {
-  var Scene { kernel, client, router, worker, c, s, x, y } = Scene()
+  var Route { kernel, client, router, worker, c, s, x, y } = Route()
   expect try_send(edit kernel, client, c, saying("one")) is none
   helper = kernel.spawn()
   own = kernel.open(helper, "own")
@@ -120,8 +120,8 @@ test "the first end has to be one that may read and transfer, and then the secon
 }
 
 test "an end of another process or kernel is refused, and so is a router that has exited" {
-  var Scene { kernel, client, router, c, s, x, y, .. } = Scene()
-  other = Scene()
+  var Route { kernel, client, router, c, s, x, y, .. } = Route()
+  other = Route()
   expect try_send(edit kernel, client, c, saying("one")) is none
   for (from, on) in [(y, x), (s, y), (other.s, x), (s, other.x)] {
     expect try_pass(edit kernel, router, from, on) == Refusal { reason: :bad_handle }
@@ -149,7 +149,7 @@ test "a message can go last in its own full queue, or back where it came from" {
 }
 
 test "a message that's passed on closes with its new end, and not with its old one" {
-  var Scene { kernel, client, router, worker, c, s, x, y } = Scene()
+  var Route { kernel, client, router, worker, c, s, x, y } = Route()
   for name in ["A", "B"] {
     message = message_of([(kernel.open(client, name), :move)])
     expect try_send(edit kernel, client, c, message) is none
@@ -171,7 +171,7 @@ test "a message that's passed on closes with its new end, and not with its old o
 }
 
 test "a message isn't passed on to an end that it carries, however deeply" {
-  var Scene { kernel, client, router, worker, c, s, x, y } = Scene(), message = saying("head")
+  var Route { kernel, client, router, worker, c, s, x, y } = Route(), message = saying("head")
   var carried = give(edit kernel, worker, y, client)
   for _ in 0..each(0..3) {
     (near, far) = kernel.open_channel(client, 2)
@@ -194,7 +194,7 @@ test "a message isn't passed on to an end that it carries, however deeply" {
 }
 
 test "a message that carries the end it was sent on can't go back there" {
-  var Scene { kernel, client, router, c, s, x, .. } = Scene()
+  var Route { kernel, client, router, c, s, x, .. } = Route()
   expect try_send(edit kernel, client, c, message_of([(c, :move)])) is none
   expect try_pass(edit kernel, router, s, s) == Refusal { reason: :loop, offset: 0 }
   expect try_pass(edit kernel, router, s, x) is none

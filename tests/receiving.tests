@@ -3,18 +3,19 @@
 import handles { Field, Handle, Kernel, Layout, Message, Process, Refusal, Status, anywhere }
 import handles { may_read, may_write }
 import /src/kernel { snapshot }
-import ./helpers { give, held, message_of, try_deliver, saying, slot_at, try_receive, try_send }
+import ./helpers {
+  connect, give, held, message_of, saying, slot_at, try_deliver, try_receive, try_send,
+}
 
 // The client holds end c of a channel, and the server holds end s, as its number 1.
-type Scene { kernel: Kernel<Text>, client: Process, server: Process, c: Handle, s: Handle }
+type Connection { kernel: Kernel<Text>, client: Process, server: Process, c: Handle, s: Handle }
 
-fn Scene.new(server_limit: u32 = 9) -> Scene {
+fn Connection.new(server_limit: u32 = 9) -> Connection {
   var kernel = Kernel<Text>.new()
   (client, server) = (kernel.spawn(), kernel.spawn(server_limit))
-  (c, far) = kernel.open_channel(client, 2)
-  s = give(edit kernel, client, far, server)
+  (c, s) = connect(edit kernel, client, server)
   expect s.number == 1
-  Scene { kernel, client, server, c, s }
+  Connection { kernel, client, server, c, s }
 }
 
 // Checks that receiving, peeking and skipping are all refused alike.
@@ -27,7 +28,7 @@ fn expect_unreadable(edit kernel: Kernel<Text>, process: Process, end: Handle, w
 }
 
 test "a client posts two requests and exits, and the server reads them afterward" {
-  var Scene { kernel, client, server, c, s } = Scene()
+  var Connection { kernel, client, server, c, s } = Connection()
   (a, b) = (kernel.open(client, "A"), kernel.open(client, "B"))
   var message = saying("show")
   message.add_handle(a, :duplicate, may_read)
@@ -55,10 +56,9 @@ test "a client posts two requests and exits, and the server reads them afterward
 }
 
 test "a server forwards a reply's end to a worker, which answers the client" {
-  var Scene { kernel, client, server, c, s } = Scene()
+  var Connection { kernel, client, server, c, s } = Connection()
   worker = kernel.spawn()
-  (to_worker, far) = kernel.open_channel(server, 2)
-  jobs = give(edit kernel, server, far, worker)
+  (to_worker, jobs) = connect(edit kernel, server, worker)
   (r, q) = kernel.open_channel(client, 2)
   var request = saying("head")
   request.add_handle(q, :move)
@@ -81,7 +81,7 @@ test "a server forwards a reply's end to a worker, which answers the client" {
 }
 
 test "a message that's refused stays first, until it fits or is skipped" {
-  var Scene { kernel, client, server, c, s } = Scene(server_limit: 2)
+  var Connection { kernel, client, server, c, s } = Connection(server_limit: 2)
   (a, b) = (kernel.open(client, "A"), kernel.open(client, "B"))
   expect try_send(edit kernel, client, c, message_of([(a, :move), (b, :move)])) is none
   expect try_send(edit kernel, client, c, saying([1, 0, 0, 0])) is none
@@ -104,7 +104,7 @@ test "a message that's refused stays first, until it fits or is skipped" {
 }
 
 test "a stale handle, the wrong kind, a full table and missing rights are refused" {
-  var Scene { kernel, client, server, c, s } = Scene(server_limit: 2)
+  var Connection { kernel, client, server, c, s } = Connection(server_limit: 2)
   (a, b) = (kernel.open(client, "A"), kernel.open(client, "B"))
   kernel.close(client, b)
   expect try_send(edit kernel, client, c, message_of([(a, :move), (b, :move)]))
@@ -128,7 +128,7 @@ test "a stale handle, the wrong kind, a full table and missing rights are refuse
 }
 
 test "an end outlives one of its holders, and closes in an unknown field" {
-  var Scene { kernel, client, server, c, s } = Scene()
+  var Connection { kernel, client, server, c, s } = Connection()
   worker = kernel.spawn()
   shared_end = give(edit kernel, server, s, worker, :duplicate)
   for name in ["A", "B"] {
@@ -148,7 +148,8 @@ test "an end outlives one of its holders, and closes in an unknown field" {
 }
 
 test "a full receiver is refused for room before a lower slot, even for a handle across two" {
-  var Scene { kernel, client, server, c, s } = Scene(server_limit: 1), message = saying([0, 0])
+  var Connection { kernel, client, server, c, s } = Connection(server_limit: 1)
+  var message = saying([0, 0])
   message.add_handle(kernel.open(client, "pipe"), :move)
   kernel.send(client, c, edit message)
   expect try_receive(edit kernel, server, s, Layout.of([Field.array(0, 2)]))
@@ -158,7 +159,7 @@ test "a full receiver is refused for room before a lower slot, even for a handle
 }
 
 test "an end that has been taken from a queue no longer makes a loop there" {
-  var Scene { kernel, client, server, c, s } = Scene()
+  var Connection { kernel, client, server, c, s } = Connection()
   (near, far) = kernel.open_channel(server, 2)
   expect try_send(edit kernel, server, near, message_of([(s, :duplicate)])) is none
   copied = give(edit kernel, server, far, client, :duplicate)

@@ -1,7 +1,7 @@
 // Longer stories, each of which pins down answers that several parts of the package give together.
 
 import handles { Field, Handle, Kernel, Layout, Message, Process, Refusal, anywhere, may_read }
-import ./helpers { held, message_of, try_deliver, slot_at, try_pass, try_receive, try_send }
+import ./helpers { held, message_of, slot_at, try_deliver, try_pass, try_receive, try_send }
 
 fn numbers(kernel: Kernel<Text>, process: Process) -> List<u32> {
   kernel.handles(process).map(handle => handle.number) catch e { panic("{e}") }
