@@ -39,8 +39,8 @@ These hold whether a message is delivered directly, sent on a channel or passed 
 - Numbers start at 1, and the one that was freed last is reused first. A `Handle` that was closed or
   moved is refused from then on, even if its number has been reused.
 - After a handle in a message has been closed, or moved on by a slice, the message still returns the
-  stale `Handle`, and discarding it skips that one. Another slice that has it is refused on delivery,
-  unless `take_handle` has removed it first.
+  stale `Handle`, and discarding it skips that one. A later slice has it too, unless `take_handle`
+  has removed it first.
 - To keep a slice past the discard of its original, make the slice and then take its handles out of
   the original.
 - A handle that was granted without `may_transfer` can still wait and be received.

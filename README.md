@@ -1,14 +1,32 @@
 # handles
 
-A Stet package that passes messages containing resource handles between simulated processes.
+This Stet package lets simulated processes send each other open resources, such as files, inside
+their messages. It's for people who are writing an operating system's simulator, an emulator or a
+sandbox for plug-ins, in which one party has to hand another a file without giving it access to
+anything else. Either every resource in a message goes across or none does, and nothing leaks.
 
-A message is bytes, with a side table that says where its handles lie. One pass over that table
-checks it, moves or duplicates each resource, and rewrites the numbers for the receiver. Then
-the receiver's slots are checked. If any entry or slot is refused, everything is undone. A message
-can be delivered directly, or wait for its receiver in a channel.
+## The words that it uses
 
-Add it to a project with `stet add PATH/TO/THIS/FOLDER local/handles`, and put `may use Random`
-below its entry in package.stet. Each kernel draws a random id, and nothing else is random.
+- A **kernel** is one value that holds all of the processes and all of the open resources. A
+  **resource** is a value of any type that you choose.
+- A **handle** is how a process names a resource. It has a small number, which means nothing in any
+  other process, and some **rights**, such as to read the resource or to send it to others.
+- A **message** is some bytes, among which are the numbers of the handles that it carries. Each
+  number takes four bytes, and is rewritten for the receiver when the message arrives.
+- A message's **side table** has an entry for each handle. The entry says at what offset the number
+  lies, whether the sender **moves** the handle or keeps it and sends a **duplicate**, and which
+  rights the receiver gets. Bytes that the side table doesn't list are ordinary data.
+- A **layout** is the receiver's list of the **fields**, or ranges of bytes, in which it expects
+  handles. A handle anywhere else is closed, and never reaches the receiver. The layout `anywhere`
+  accepts a handle at any offset.
+- A **slot** is a field of four bytes that may hold only a handle or zeros. A message with anything
+  else there is refused, so the receiver can trust the number that it reads in a slot.
+
+## Delivering a message
+
+Add the package to your project with `stet add PATH/TO/THIS/FOLDER local/handles`, and put
+`may use Random` below its entry in package.stet. Each kernel draws a random id, and nothing else is
+random. Then put this in src/main.stet, and run it with `stet run src/main.stet`.
 
 ```stet
 import local/handles { Field, Kernel, Layout, Message, may_read }
@@ -21,7 +39,7 @@ fn main() {
   var message = Message {}
   message.add_bytes("show")
   message.add_handle(kernel.open(client, "report.txt"), :duplicate, may_read)  // At offset 4.
-  message.add_handle(kernel.open(client, "preview"), :move)  // At offset 8.
+  message.add_handle(kernel.open(client, "preview"), :move)                    // At offset 8.
 
   // The server only knows the slot at offset 4, so the preview is closed.
   arrived = kernel.deliver(client, edit message, server, Layout.of([Field.at(4)]))
@@ -40,13 +58,18 @@ handle 1 is report.txt
 1 resource is open
 ```
 
-demo/main.stet goes on to a refused delivery and a forwarded slice. Build and run it with
-`stet build demo/main.stet -o tmp/demo && tmp/demo`.
+`deliver` returns a `Received`, which owns the handles that came in it. You have to end it with
+`discard` or `consume`, which close those that you haven't taken out with `take_handle`. A call that
+can't be carried out fails with a `Refusal`, which has a reason and, if it applies, an offset.
 
-## A request and its reply
+Each example is also in this folder, where `stet run demo/deliver.stet` runs this one.
+demo/main.stet goes on to a refused delivery and a forwarded slice.
 
-A channel has two ends, and what's sent on one waits at the other, oldest first. An end is a
-resource, so a request can carry the end that its reply should be sent on. This is demo/reply.stet.
+## Sending a request on a channel
+
+A **channel** lets a message wait until its receiver is ready. It has two **ends**, and what's sent
+on one waits at the other, oldest first. An end is a resource, so a request can carry the end that
+its reply should be sent on. This is demo/reply.stet.
 
 ```stet
 import local/handles { Field, Handle, Kernel, Layout, Message, Process }
@@ -97,7 +120,193 @@ fn main() {
 the reply brings report.txt
 ```
 
-## Serving requests that may panic
+## Passing a message on
+
+`pass_on` takes the oldest message that waits at one end, and sends it on another just as it is. The
+process that does so never holds the message's handles, so it needs no layout and no room for them.
+This is demo/pass_on.stet.
+
+```stet
+import local/handles { Field, Handle, Kernel, Layout, Message, Process, anywhere, may_read }
+
+// Makes a channel, and returns the end that each of the two processes holds.
+fn connect(edit kernel: Kernel<Text>, first: Process, second: Process) -> (Handle, Handle) {
+  (near, far) = kernel.open_channel(first, capacity: 16)
+  var greeting = Message {}
+  greeting.add_handle(far, :move)
+  greeted = kernel.deliver(first, edit greeting, second, anywhere)
+  given = kernel.consume(greeted, (edit _, edit received) => received.take_handle(0))
+  (near, given else panic("the greeting has a handle"))
+}
+
+fn main() {
+  var kernel = Kernel<Text>.new()
+  (client, router, worker) = (kernel.spawn(), kernel.spawn(), kernel.spawn())
+  (to_router, from_client) = connect(edit kernel, client, router)
+  (to_worker, from_router) = connect(edit kernel, router, worker)
+
+  var request = Message {}
+  request.add_bytes("show")
+  request.add_handle(kernel.open(client, "report.txt"), :move, may_read)
+  kernel.send(client, to_router, edit request)
+
+  // The router can read the bytes to choose a worker.
+  if kernel.peek(router, from_client).starts_with("show") {
+    kernel.pass_on(router, from_client, to_worker)
+  }
+
+  Console.print("the router holds only its {kernel.handles(router).size} ends")
+  arrived = kernel.receive(worker, from_router, Layout.of([Field.at(4)]))
+  kernel.consume(arrived, (edit lent, edit received) => {
+    report = received.handle_at(4) else return
+    Console.print("the worker shows {lent.resource(worker, report, may_read)}")
+  })
+}
+```
+```text
+the router holds only its 2 ends
+the worker shows report.txt
+```
+
+To forward just part of a message, receive it with `anywhere`, and call
+`received.slice(start, end, :move)`. That gives a new message, which you deliver or send before you
+discard the original.
+
+## What's proved
+
+These are the main promises. They're proved for any message, however its side table was written, and
+whether it's delivered directly or goes through a channel.
+
+- **It's all or nothing.** A refused message leaves both itself and the whole kernel as they were.
+- **Data never becomes a handle.** A handle arrives only where the side table lists one and the
+  layout expects one. A slot that's wholly inside the message reads as 0, or as the number of the
+  handle that the message brought there.
+- **Nobody gains a right.** A handle arrives as a new handle to the sender's resource, with just the
+  rights that were granted, all of which the sender held.
+- **Nothing else changes.** The sender loses the handles that it moved, and the receiver gains those
+  that arrive. No process gains or loses any other. A handle outside the layout leaves four zeros,
+  and the data arrives as it was sent.
+- **Nothing leaks.** Between calls, a resource is open exactly while a process holds it, or it
+  waits, however deeply, at an end that a process holds. Once every process has exited, none is
+  open.
+- **Channels keep their order.** Messages are received in the order sent, each once at most. One
+  that's passed on counts as sent at that point, and keeps its bytes, resources and rights.
+- **There are no loops.** No end ever waits in its own queue, directly or inside other ends.
+
+It's also proved exactly when a message is accepted. An entry is sound if the bytes hold its
+handle's number, it starts after the one before ends, and the sender still holds the handle, with
+the rights to send it that way.
+
+| Call | It's accepted exactly when |
+|-|-|
+| `deliver` | Both processes are running, each entry is sound, the receiver has room for each handle as it arrives, and no slot is bad. A process may deliver to itself. |
+| `send` | The sender may write to the end, the other end is open and has room, each entry is sound, and none would make a loop. |
+| `receive` | The receiver may read at the end, a message waits, there's room for its handles in known fields, and no slot is bad. |
+| `pass_on` | The process has the rights to both ends, a message waits, the end that it would go to is open and has room, and it would make no loop there. A message that goes back into its own queue needs no room. |
+
+The reason and offset of a refusal are proved for a delivery's bad slot, a send's loop, and a
+`pass_on` whose two ends may be used. The smaller calls are proved too:
+- `open`, `open_channel`, `close`, `exit` and `discard` add or remove just the handles that they
+  should, and leave the kernel as it was if they're refused. `consume` calls `discard`, whether its
+  closure returns or fails. `skip` takes just the oldest message, and changes no process's handles.
+- `resource`, `handles`, `find_handle`, `resource_count`, `status` and `peek` report just what's
+  there. `resource`, `status`, `peek` and `skip` refuse a handle that lacks the rights they need.
+- No call changes an open ordinary resource, makes a handle name another resource, or revives a
+  handle that has gone. An end keeps its capacity, and its other end until that closes.
+- Two kernels share no process or handle, unless the hidden serial numbers of their handles overlap.
+  Those count up from the kernel's id, which is drawn from 2^62 values.
+- `add_handle` records what it was given. A `Layout` has just the ranges and slots of its fields.
+  `take_handle` zeroes just that handle's bytes. A slice has just the bytes that were asked for and
+  the handles left among them, and is refused only if it's outside the message or cuts a handle.
+
+The proofs stop here:
+- They're checked with Int as the type of resource, and assume that memory doesn't run out.
+- Your own code can still change a resource that `resource` lends it. `consume` is proved only for
+  the closures that this project gives it, and is left out of the rules about every call.
+- `deliver`, `close`, `exit`, `discard`, `open_channel`, `receive` and `skip` are proved not to
+  panic, apart from overflowing a 63-bit count of handles, or discarding in the wrong kernel. The
+  rules about any other call hold if it doesn't panic. `deliver` is also proved to finish.
+
+The compiler refuses a program that copies a `Kernel`, or could drop a `Received` without discarding
+it, other than by a panic. Inside the package, it lets only `discard` call the helper that ends one.
+
+## What's only tested
+
+Random programs run on the package and on a plain model, and are compared after every call. These
+rules have tests, but no proof:
+- The other refusals have the reasons and offsets that are given below.
+- `send`, `pass_on` and their search for a loop finish, and don't panic.
+- A resource's cleanup runs when it's closed, even inside nested ends, and not during a refused
+  delivery.
+- `consume` does nothing but run your closure and discard the message that it was given, and the
+  closure's failure reaches the caller.
+- Each kernel gets a different id, and ending a message in the wrong kernel panics.
+- The `serve` below discards each request, whether its code returns, fails, panics or is canceled,
+  with several running at once.
+- The 32 rights are all different.
+- A million handles, overlapping arrays or waiting messages take linear time, and so do 100,000
+  nested ends. A message of 200 MB is passed on without being copied.
+- `handles` isn't slowed by handles that have gone, nor a call on a channel by long queues, nor ends
+  that are sent one way by how many are nested. An end's memory follows what waits there.
+
+## The calls
+
+| Call | What it does |
+|-|-|
+| `kernel.spawn(handle_limit)`, `exit(process)` | Starts a process, or ends it and closes its handles. |
+| `kernel.open(process, resource, rights)`, `close(process, handle)` | A resource is dropped with its last handle, which runs its cleanup if it has one. |
+| `kernel.resource(process, handle, needs)` | Returns the resource to read or change, if the handle has those rights. |
+| `kernel.handles(process)`, `find_handle(process, number)`, `resource_count()` | Say what's open. |
+| `message.add_bytes(bytes)`, `add_handle(handle, transfer, rights)` | Build a message. Its `bytes` and `entries` can also be written directly. |
+| `kernel.deliver(sender, edit message, receiver, layout)` | Returns a `Received`, and leaves the message empty. |
+| `Layout.of(fields)`, `anywhere` | Make a layout. Fields may overlap, and come in any order. |
+| `Field.at(offset)`, `Field.array(offset, count)` | Make one slot, or 0 or more side by side. |
+| `Field { start, end }` | Makes a plain range, in which data and handles may mix, as they may in `anywhere`. |
+| `received.bytes`, `handle_at(offset)`, `handle_offsets()` | Read a message. Only the side table says what's a handle. |
+| `received.take_handle(offset)` | Takes a handle out, so that it outlives the message. |
+| `received.slice(start, end, transfer)`, `append_slice(…, edit message)` | Put part of it in a message to forward. A slice can't cut a handle in two. |
+| `kernel.discard(received)`, `consume(received, closure)` | End it, and close the handles that are left in it. |
+| `kernel.open_channel(process, capacity)` | Returns a handle with all rights to each end. Up to `capacity` messages can wait each way. |
+| `kernel.send(sender, end, edit message)` | Needs `may_write`. Leaves the message empty, and moved handles leave the sender at once. |
+| `kernel.receive(receiver, end, layout)` | Needs `may_read`, as the next three do. Returns the oldest message as `deliver` would. If it's refused, the message stays first. |
+| `kernel.status(process, end)` | Returns a `Status`, with `waiting_count` and `is_peer_closed`. |
+| `kernel.peek(process, end)` | Lends the oldest message's bytes, with zeros where its handles lie, so that you can choose a layout. |
+| `kernel.skip(process, end)` | Throws the oldest message away and closes its handles, so that a bad one can't block the queue. |
+| `kernel.pass_on(process, incoming, outgoing)` | Needs `may_read` and `may_transfer` at `incoming`, and then `may_write` at `outgoing`. If it's refused, the message stays first. |
+
+- A handle's number is little-endian, and can be at any offset. 0 means no handle.
+- A slot has to hold a handle that the side table lists at exactly that offset, or else four zeros
+  that no listed handle overlaps. That goes for a slot inside a wider range too. Bytes past the
+  message's end count as zeros, so an older sender's message may be shorter.
+- Sending a handle needs `may_transfer`, and `:duplicate` also needs `may_duplicate`. `may_read`,
+  `may_write` and 28 `Rights.custom(n)` mean what you ask of `resource`.
+- The handles inside a message that's passed on need no right to transfer, since whoever may
+  transfer `incoming` could give away the whole queue.
+- Naming one end twice in `pass_on` sends the message back where it came from. Naming the two ends
+  of one channel puts it last in its own queue, even if that's full.
+- Each end counts as one resource, and closes with its last handle. The messages that wait at it are
+  then thrown away, however deeply ends are nested. What was sent on it can still be received.
+- No call blocks.
+
+## Warnings
+
+- **Only a number in a slot can be trusted,** and given to `find_handle`. In a plain range or
+  `anywhere`, a sender can write plain data that names any of the receiver's own handles, so use
+  `handle_at` or `take_handle` there. Once you close a slot's handle or move it on, its number may
+  be reused like any other.
+- **`resource` checks only the rights that you ask for.** It doesn't stop you from changing a
+  resource when you only asked for `may_read`.
+- **A `Message` owns no handles.** They're the sender's until it's delivered or sent, so dropping it
+  closes nothing. A slice is refused if its handles have since been closed or moved, as they are
+  when its original is discarded. A message that waits in a channel does own what it carries.
+- **A refused `open` drops the resource** that it was given.
+- **Keep kernels apart.** A `Process` or a `Handle` of another `Kernel` is refused. `discard` and
+  `consume` check at run time that a `Received` is their own kernel's, and otherwise panic, which
+  leaves its handles open. Two kernels that have made n handles between them could only be confused
+  by a chance of about n in 2^62. If you provide your own `Random`, don't restart it from one seed
+  for each kernel.
+
+### Serving requests that may panic
 
 **A panic doesn't discard a message,** even inside `consume`. If the code that panics owns a
 `Received`, and the kernel outlives it, that message's handles stay open in the receiver until you
@@ -135,84 +344,38 @@ fn serve(answer: concurrent fn(Received) fails Refusal) {
 - Keep a request's code out of `Host`'s methods, since a panic in one that edits ends the program.
   And don't put `serve` itself under a limit that can stop it, since it would lose the message too.
 
-## The calls
+## The order of refusals
 
-| Call | What it does |
-|-|-|
-| `kernel.spawn(limit)`, `exit(process)` | Starts a process, or ends it and closes its handles. |
-| `kernel.open(process, resource, rights)`, `close(process, handle)` | A resource is dropped with its last handle, which runs its cleanup if it has one. |
-| `kernel.resource(process, handle, needs)` | Returns the resource to read or change, if the handle has those rights. |
-| `kernel.handles(process)`, `find_handle(process, number)`, `resource_count()` | Say what's open. |
-| `message.add_bytes(bytes)`, `add_handle(handle, transfer, rights)` | Build a message. Its `bytes` and `entries` can also be written directly. |
-| `kernel.deliver(sender, edit message, receiver, layout)` | Returns a `Received` and leaves the message empty, or fails and changes nothing. |
-| `Layout.of(fields)`, `anywhere` | Where the receiver expects handles. Fields may overlap, and come in any order. |
-| `Field.at(offset)`, `Field.array(offset, count)` | One slot, or 0 or more side by side. A slot is four bytes that hold only a handle. |
-| `Field { start, end }` | A plain range, in which data and handles may mix, as they may in `anywhere`. |
-| `received.bytes`, `handle_at(offset)`, `handle_offsets()` | Read a message. Only the side table says what's a handle. |
-| `received.take_handle(offset)` | Takes a handle out, so that it outlives the message. |
-| `received.slice(start, end, transfer)`, `append_slice(…, edit message)` | Put part of it in a message to forward. A slice can't cut a handle in two. |
-| `kernel.discard(received)`, `consume(received, closure)` | End it, and close the handles that are left in it. |
-| `kernel.open_channel(process, capacity)` | Returns a handle with all rights to each end. Up to `capacity` messages can wait each way. |
-| `kernel.send(sender, end, edit message)` | Needs `may_write`. Leaves the message empty, and moved handles leave the sender at once. |
-| `kernel.receive(receiver, end, layout)` | Needs `may_read`, as the next three do. Returns the oldest message as `deliver` would. If it's refused, the message stays first. |
-| `kernel.status(process, end)` | Returns a `Status`, with `waiting_count` and `is_peer_closed`. |
-| `kernel.peek(process, end)` | Lends the oldest message's bytes, with zeros where its handles lie, so that you can choose a layout. |
-| `kernel.skip(process, end)` | Throws the oldest message away and closes its handles, so that a bad one can't block the queue. |
-| `kernel.pass_on(process, incoming, outgoing)` | Takes the oldest message at `incoming`, and sends it on `outgoing` just as it is. The process gains and loses no handle, so it needs no room and no layout. If it's refused, the message stays first. |
+When several things are wrong, the first of these is the reason.
 
-- Every call that fails does so with a `Refusal`, which has a reason and, if it applies, an offset.
-- A handle's number is 4 bytes, little-endian, at any offset. 0 means no handle.
-- A slot has to hold a handle that the side table lists at exactly that offset, or else four zeros
-  that no listed handle overlaps. That goes for a slot inside a wider range too. Bytes past the
-  message's end count as zeros, so an older sender's message may be shorter. Anything else is
-  refused as `:bad_slot`, at the lowest such slot, unless there's another reason to refuse the
-  message.
-- **Only a number in a slot can be trusted,** and given to `find_handle`. In a plain range or
-  `anywhere`, a sender can write plain data that names any of the receiver's own handles, so use
-  `handle_at` or `take_handle` there. Once you close a slot's handle or move it on, its number may
-  be reused like any other.
-- Sending a handle needs `may_transfer`, and `:duplicate` also needs `may_duplicate`. `may_read`,
-  `may_write` and 28 `Rights.custom(n)` mean what you ask of `resource`. It doesn't stop you from
-  changing a resource when you only asked for `may_read`.
-- A `Message` owns no handles: they're the sender's until it's delivered or sent. So deliver or send
-  a slice before you discard the message that it came from. A message that waits owns what it
-  carries.
-- A call on a channel checks the process, the handle, its kind and its rights, in that order. It
-  refuses an ordinary resource as `:wrong_kind`, and `resource` refuses an end so. Each end counts
-  as one resource.
-- `send` is refused, in this order: as `:closed` if the other end is, as `:queue_full`, for a fault
-  in the side table, or as `:loop`. A loop is an end that would wait in its own queue, directly or
-  inside other ends, and the offset is the first such handle's. A message may carry the end that
+- **An entry of a side table** is refused at its offset, as `:out_of_bounds`, `:out_of_order`,
+  `:not_a_handle`, `:missing_rights` or `:bad_handle`. Earlier entries are checked first.
+- **`deliver`** checks that both processes are running. Then it checks each entry, and that the
+  receiver has room for it (`:table_full`), before it goes on to the next. Last comes `:bad_slot`,
+  at the lowest such slot.
+- **A call on a channel** first checks the process, the handle, its kind and its rights. It refuses
+  an ordinary resource as `:wrong_kind`, and `resource` refuses an end in the same way.
+- **`send`** is then refused as `:closed` if the other end is, as `:queue_full`, for a fault in any
+  entry, or as `:loop`, at the first handle that would make one. A message may carry the end that
   it's sent on. Room and slots are checked only on receiving.
-- With nothing waiting, `receive`, `peek` and `skip` are refused as `:empty`, or as `:closed` if the
-  other end is. No call blocks.
-- `pass_on` needs `may_read` and `may_transfer` at `incoming`, and then `may_write` at `outgoing`.
-  The handles inside the message need no right to transfer, since whoever may transfer `incoming`
-  could give away the whole queue. Next it's refused, in this order: as `receive` is if nothing
+- **`receive`, `peek` and `skip`** are refused as `:empty` if nothing waits, or as `:closed` if the
+  other end is closed as well. `receive` then checks for `:table_full`, and then for `:bad_slot`.
+- **`pass_on`** checks `incoming` and then `outgoing`. Next it's refused as `receive` is if nothing
   waits, as `:closed` if `outgoing`'s other end is, as `:queue_full`, or as `:loop`, as a send would
   be. Only a loop has an offset.
-- Naming one end twice in `pass_on` sends the message back where it came from. Naming the two ends
-  of one channel puts it last in its own queue, even if that's full.
-- An end closes with its last handle, and the messages that wait at it are thrown away, however
-  deeply ends are nested. What was sent on it can still be received.
-- A `Process` or a `Handle` of another `Kernel` is refused, and `discard` or `consume` panics if
-  it's given another kernel's `Received`. Two kernels that have made n handles between them could
-  only be confused by a chance of about n in 2^62. A `Kernel` can't be copied, since the two would
-  share an id. If you provide your own `Random`, don't restart it from one seed for each kernel.
 
 ## Speed
 
 Building, delivering and discarding a message took about 45 ns with one handle, and 20 ns for each
 handle with 64 or 10,000. With a million it took 45 ns for each. Checking a slot added about
-5 ns. Delivery never copies the bytes or reads data outside the slots, and slots past the message's
-end take no time. A slice copies its own bytes once. bench/main.stet times this.
+5 ns. Delivery never copies the bytes or reads data outside the slots. A slot is checked once,
+however many arrays it's in, and those past the message's end take no time. A slice copies its own
+bytes once. bench/main.stet times this.
 
 A message that goes through a channel took about twice as long as one that's delivered directly.
-Sending, receiving and peeking don't copy the bytes, or read any other message in the queue, and
-capacity takes no memory until it's used.
-
-Passing a message on took about 40 ns with one handle, and 5 ns for each handle with 10,000 or more.
-It doesn't copy the bytes or read any other message either.
+Passing one on took about 40 ns with one handle, and 5 ns for each handle with 10,000 or more. No
+call on a channel copies the bytes, or is slowed by the length of the queues that a message leaves
+or joins.
 
 When a message that carries an end is sent or passed on, it may be searched for a loop, both outward
 from where it would wait and inward from what it carries. That takes as long as the smaller of the
@@ -234,7 +397,8 @@ and inside what's carried. bench/loops.stet times the first two with those chain
 
 An end's memory follows what waits there now. A message takes about 80 bytes, beside its own bytes
 and side table. A queue doubles as it grows, and gives back its spare room once three quarters of
-its messages have gone. An empty one keeps about 5 KB at most.
+its messages have gone. An empty one keeps about 5 KB at most, and capacity takes no memory until
+it's used. A backlog of a million that's passed along 20 channels takes about 170 MB.
 
 Until it exits, a process keeps 24 bytes for each of the most handles that it has ever held at once,
 counting those of a delivery that was refused. Its table doubles as it grows, so up to twice that
@@ -242,131 +406,3 @@ may be reserved. Only `handle_limit` bounds this, and by default that's 2^32 - 1
 a process whose senders you don't trust, or a message of a million handles leaves it with 24 MB.
 
 A kernel keeps the room in its own tables for the most resources that have been open at once.
-
-## What's proved
-
-**A delivery,** of any message, however its side table was written, even from a process to itself:
-- If it's refused, the message and the whole kernel are exactly as they were.
-- It's accepted exactly when both processes are running, each entry of the side table is sound, the
-  receiver has room for each handle as it arrives, and no slot is bad. An entry is sound if the
-  bytes hold its handle's number, it starts after the one before ends, and the sender still holds
-  the handle, with the rights to send it that way.
-- It's refused as `:bad_slot` exactly when nothing but slots is wrong, and then the offset is the
-  lowest bad slot's.
-- When it arrives, each slot that's wholly inside it reads as 0, or as the number of the handle that
-  it brought there. That's never the number of a handle that the receiver had before and still has.
-- Each handle in a field of the `Layout` arrives as a new handle, with just the rights that were
-  granted. It names the sender's resource, and its number is in the bytes.
-- A handle in any other place leaves four zeros, and doesn't reach the receiver.
-- The received message gives out no other handle, keeps its size, and has every other byte
-  unchanged.
-- The sender loses the handles that it moved, and the receiver gains those in the message. No
-  process gains or loses any other, and nobody gains a right that the sender lacked.
-- It always finishes.
-
-**Channels:**
-- A call that's refused leaves the whole kernel, and any message that it was given, exactly as they
-  were.
-- `open_channel` succeeds if there's room for both ends, and gives all rights to two new ones with
-  the capacity that was asked for. An end keeps its capacity, and its other end until that closes.
-- No end ever waits in its own queue, directly or inside other ends. That would be a loop.
-- `send` is accepted exactly when the sender may write to the end, the other end is open and has
-  room, each entry is sound, and none would make a loop. If a loop is all that's wrong, it's refused
-  as `:loop`, at the first handle that would make one.
-- What's sent goes last in the other end's queue, with just the message's resources, rights and
-  data, and zeros where its handles lie. The sender loses the handles that it moved, and no process
-  gains or loses any other.
-- `receive`, `skip` and `pass_on` take just the oldest message. No other call removes or alters a
-  message at an end that stays open. So messages are received in the order sent, each once at most.
-  One that's passed on counts as sent at that point.
-- `receive` is accepted exactly when the receiver may read at the end, a message waits, there's room
-  for its handles in known fields, and no slot is bad. Each of those arrives as a new handle to the
-  resource that was sent, with just the rights that were granted. The rest leave zeros, and every
-  other byte is unchanged. No process gains or loses any other handle.
-- In a message that's received, each slot that's wholly inside it reads as 0, or as the number of
-  the handle that it brought there.
-- `status` and `peek` say what's waiting, and `skip` changes no process's handles. All three need
-  the right to read.
-- `pass_on` is accepted exactly when the process may read and transfer `incoming` and write to
-  `outgoing`, a message waits, `outgoing`'s other end is open and has room, and the message would
-  make no loop there. A message that goes back into its own queue needs no room.
-- If the process has those rights, a refused `pass_on` gives the first of the other reasons, in that
-  order. Only a loop has an offset, which is that of the first handle that would make one.
-- A message that's passed on leaves its queue and goes last at `outgoing`'s other end, with just the
-  bytes, resources and rights that it had. No queue changes otherwise, no process gains or loses a
-  handle, and no resource opens or closes.
-
-**Resources and processes:**
-- Between calls, a resource is open exactly while a process holds it, or it waits, however deeply,
-  at an end that a process holds. `resource_count` is how many are open, and is 0 once every process
-  has exited.
-- No call changes an open ordinary resource, makes a handle name another resource, or revives a
-  handle that has gone. Your own code can still change a resource that `resource` lends it.
-- `open` adds one handle to the resource that it was given, and succeeds if there's room. `close`
-  removes one. `exit` removes all of one process's, and `discard` those still in the message. None
-  of them touches another handle that a process holds, and one that's refused leaves the kernel as
-  it was. A refused `open` does drop the resource that it was given.
-- `consume` calls `discard`, whether its closure returns or fails.
-- `resource` returns the handle's own resource, exactly when the process holds the handle, it isn't
-  an end, and it has the rights asked for. `handles` and `find_handle` give just what the process
-  holds.
-- Two kernels share no process or handle, unless their serial numbers overlap. Each kernel draws its
-  id from 2^62 values, and gives its handles hidden serial numbers that count up from there.
-
-**Messages and layouts:**
-- `add_handle` records the handle, transfer and rights that it was given, at the right offset.
-- A `Layout` covers just the handles that are wholly inside one of its fields, and `anywhere` covers
-  all of any message.
-- `Field.at` and `Field.array` have just the slots that were asked for, a `Layout` has just those of
-  its fields, and `anywhere` has none.
-- `take_handle` zeroes that handle's four bytes, and changes no other byte or handle.
-- `slice` and `append_slice` give exactly the bytes that were asked for. They list each handle among
-  those that hasn't been taken out, and no other, in place, with its rights and the transfer that
-  was asked for. They're refused only if the range is outside the message or cuts a handle in two.
-  They don't know if a handle has since been closed or moved, which delivery then refuses.
-
-**Where the proofs stop:**
-- They're checked with Int as the type of resource, and assume that memory doesn't run out.
-- `consume` is proved only for the closures that this project gives it. The rules above on what "no
-  call" or "no other call" does leave it out, so it's only tested that it does nothing but run your
-  closure and discard the message.
-- `deliver`, `close`, `exit`, `discard`, `open_channel`, `receive` and `skip` are proved not to
-  panic, apart from overflowing a 63-bit count of handles, and the check at run time below. The
-  rules about any other call hold if it doesn't panic.
-
-The compiler refuses a program that copies a `Kernel`, or could drop a `Received` without discarding
-it, other than by a panic (see Serving requests that may panic). Inside the package, it lets only
-`discard` call the helper that ends one.
-
-## What's checked at run time
-
-`discard` and `consume` panic if the message came from a kernel with another id. Its handles then
-stay open in their own kernel.
-
-## What's only tested
-
-- Each kernel gets a different id, among 2,000 kernels and in a test with generated inputs, and the
-  panic above happens.
-- A resource's cleanup runs when it's closed, even inside nested ends, and not during a refused
-  delivery.
-- The message that `consume` discards is the one that it was given, and its closure's failure
-  reaches the caller.
-- Which reason and offset a `Refusal` has, other than for a delivery's bad slot, a send's loop, or a
-  `pass_on` whose two ends may be used.
-- `send`, `pass_on` and their search for a loop end, and don't panic.
-- The `serve` above discards each request, whether its code returns, fails, panics or is canceled,
-  with several running at once.
-- The 32 rights are all different.
-- A million handles take linear time, and so do a million arrays that overlap. Slots past a
-  message's end take none.
-- Chains of 100,000 nested ends, and a queue of a million messages, are built and closed in a second
-  or two. A message of 200 MB is passed on 200,000 times without being copied.
-- `handles` does no more work for the handles that a process once held and has since lost.
-- An end's memory follows what waits there, and where it waits. A backlog of a million that's passed
-  along 20 channels takes about 170 MB.
-- A send, a receive or a `pass_on` isn't slowed down by the length of the queues that the message
-  leaves or joins. Ends that are sent one way, from one group of nested ends into another, take
-  about as long each however large the groups are (see Speed).
-
-Random programs, with and without channels, also run on the package and on a plain model, and are
-compared after every step.
