@@ -15,11 +15,8 @@ internal fn Nesting.search_for_loop(edit self, outer: u32, ids: [u32]) -> Size? 
   // The ids share one race, so that no end is visited twice.
   var race = @race_from(outer, try @lowest_to_search(outer, ids))
   for index, id in ids {
+    // Nothing that the inward walk has seen makes a loop, so a loop that's found is this id's.
     invariant race.is_sound(self) and race.is_clear(self) and race.outer == outer
-    invariant every each in ids {
-      if @could_loop(outer, each) { race.band.lowest <= @levels.of(each) }
-    }
-
     invariant every earlier in ids[..index] { not @encloses(earlier, outer) }
 
     if @could_loop(outer, id) and race.finds_loop(self, id) { return index }

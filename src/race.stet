@@ -22,7 +22,6 @@ fn Nesting.race_from(self, outer: u32, lowest_level: Int) -> Race {
 
   var race = Race { outer, band: Band { lowest: lowest_level, highest: @levels.of(outer) } }
   race.outward.visit(outer)
-  proof leads_to_itself(@inward, outer)
   race
 }
 

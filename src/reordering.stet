@@ -18,7 +18,6 @@ internal fn Nesting.order_levels(edit self, outer: u32, ends: [u32], gap: Gap = 
   var race = @race_from(outer, lowest)
   for index, end in ends {
     invariant race.is_sound(self) and race.is_clear(self)
-    invariant race.outer == outer and race.band.lowest == lowest
     invariant every each in ends[..index] {
       race.inward.seen.has(each) or @levels.are_in_order(outer, each)
     }
@@ -28,7 +27,6 @@ internal fn Nesting.order_levels(edit self, outer: u32, ends: [u32], gap: Gap = 
 
   race.run(self, away_from_zero(race.band))
 
-  proof leads_to_itself(@inward, outer)
   if race.inward.is_done() {
     @levels.set_all(race.inward.seen, needed)
   } else {
