@@ -13,11 +13,17 @@ internal type Row { stamp: Int, internal readonly rights: Rights, link: u32, int
 // span, which is right again when it's reused, since all that were freed after it go first.
 internal data Span { start: u32, end: u32 }
 
+// The table's code and its claims both read a row by the methods below, so these two constructors
+// claim what those have to return.
 internal fn Row.open(serial: Serial, rights: Rights, resource: u32, span: Span) -> Row {
+  claim result.is_open() and result.serial() == serial and result.resource() == resource
+
   Row { stamp: serial, rights, link: resource, span }
 }
 
 internal fn Row.vacant(depth: u32, next_vacant: u32, span: Span) -> Row {
+  claim not result.is_open() and result.depth() == depth and result.next_vacant() == next_vacant
+
   Row { stamp: -Int(depth), rights: no_rights, link: next_vacant, span }
 }
 
